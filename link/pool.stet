@@ -1,0 +1,70 @@
+// The receiver's fixed pool of confidence buffers.
+//
+// One buffer is always left free, so every installment can be tried, and a frame that decodes at
+// once costs no other frame its evidence. When too many need keeping, the newest loses its buffer.
+// The oldest holds up the sender's window, so it must be able to gather evidence until it decodes.
+import ../coding/block { Serial }
+import ../coding/confidence { Confidence }
+import ./buffer { Buffer, nothing_held }
+import ./wire { Header, Held }
+
+// How many frames' evidence can be kept.
+pub type Capacity = Size where it >= 1
+
+pub type Pool { pub readonly buffers: List<Buffer> } where buffers.size >= 2
+  claim every method { @buffers.size == old @buffers.size }
+
+pub fn Pool.new(capacity: Capacity, codeword_rows: u16) -> Pool {
+  claim result.buffers.size == capacity + 1
+
+  Pool { buffers: List.filled(capacity + 1, Buffer.new(codeword_rows)) }
+}
+
+// Adds an installment to its frame's buffer, or to a free one, and returns that buffer's position.
+// The caller then has to `release` the frame or `ration` the pool.
+pub fn Pool.add(edit self, header: Header, heard: [Confidence]) -> Size {
+  claim result < @buffers.size and @buffers[result].owner == header.serial
+  claim (old @buffers)[result].owner is none or (old @buffers)[result].owner == header.serial
+  claim every i in 0..@buffers.size { i == result or identical(@buffers[i], (old @buffers)[i]) }
+
+  at = @find(header.serial) else @find(none) else panic("a buffer is always left free")
+  edit buffer = @buffers[at]
+  if buffer.owner is none { buffer.assign(header.serial) }
+  buffer.add(header, heard)
+  at
+}
+
+pub fn Pool.release(edit self, serial: Serial) {
+  if @find(serial) is some(at) { @buffers[at].release() }
+}
+
+// If no buffer is free, frees the newest frame's.
+pub fn Pool.ration(edit self) {
+  claim @buffers.any(buffer => buffer.owner is none)
+
+  // A frame only loses its evidence if every buffer is in use, and none by a newer frame.
+  claim every i, before in old @buffers {
+    identical(@buffers[i], before) or every other in old @buffers {
+      other.owner is some(rival) and before.owner is some(loser) and rival <= loser
+    }
+  }
+
+  var newest = 0, newest_serial = -1
+  for at, buffer in @buffers {
+    invariant every done in @buffers[..at] { done.owner is some(rival) and rival <= newest_serial }
+    invariant if at == 0 { newest_serial == -1 } else { @buffers[newest].owner == newest_serial }
+
+    serial = buffer.owner else return
+    if serial > newest_serial { (newest, newest_serial) = (at, serial) }
+  }
+
+  @buffers[newest].release()
+}
+
+pub fn Pool.held(self, serial: Serial) -> Held {
+  if @find(serial) is some(at) { @buffers[at].held } else { nothing_held }
+}
+
+pub fn Pool.in_use(self) -> Size { @buffers.count(buffer => buffer.owner is not none) }
+
+fn Pool.find(self, owner: Serial?) -> Size? { @buffers.find_where(buffer => buffer.owner == owner) }
