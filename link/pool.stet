@@ -26,6 +26,7 @@ pub fn Pool.add(edit self, header: Header, heard: [Confidence]) -> Size {
   claim result < @buffers.size and @buffers[result].owner == header.serial
   claim (old @buffers)[result].owner is none or (old @buffers)[result].owner == header.serial
   claim every i in 0..@buffers.size { i == result or identical(@buffers[i], (old @buffers)[i]) }
+  claim never allocates
 
   at = @find(header.serial) else @find(none) else panic("a buffer is always left free")
   edit buffer = @buffers[at]

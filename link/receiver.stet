@@ -1,0 +1,118 @@
+// The receiving end of a link.
+import ../coding/block { FrameId, Serial, passes_checksum, rows_for }
+import ../coding/code { Code, row_bits }
+import ../coding/confidence { Confidence }
+import ../coding/decoder { Decoder }
+import ./ledger { Ledger }
+import ./pool { Capacity, Pool }
+import ./settings { Settings }
+import ./wire { Header, Message, Outcome, Report, read_header, write_report }
+
+pub type Receiver {
+  settings: Settings,
+  codeword_rows: u16,
+  decoder: Decoder,
+  pool: Pool,
+  ledger: Ledger,
+  // The highest serial that's been heard. Every frame in play is within a window of it.
+  newest: Serial,
+}
+  // A frame that has been delivered stays so.
+  claim every pub method {
+    every serial: Serial {
+      if (old self).has_delivered(serial) { @has_delivered(serial) }
+    }
+  }
+
+  claim every pub method { @pool.buffers.size == old @pool.buffers.size }
+
+pub data Frame { serial: Serial, payload: List<u8> }
+
+// Always send the report back. There's a frame if this installment completed one.
+pub data Reception { report: Message, frame: Frame? }
+
+pub type Rejected = bad_header | wrong_size | outside_window
+
+Rejected is Shown {
+  fn text(self) -> Text {
+    match self {
+      :bad_header => "the header is damaged, long out of date or from another link"
+      :wrong_size => "the number of confidences doesn't match the header"
+      :outside_window => "the sender can't have started this frame yet"
+    }
+  }
+}
+
+// `buffers` is how many undecoded frames' evidence can be kept. The receiver never grows after
+// this.
+pub fn Receiver.new(settings: Settings, buffers: Capacity) -> Receiver {
+  claim every serial: Serial { not result.has_delivered(serial) }
+
+  code = Code.new(rows_for(settings.max_payload))
+  codeword_rows = u16(code.rows())
+  Receiver {
+    settings,
+    codeword_rows,
+    decoder: Decoder.new(code),
+    pool: Pool.new(buffers, codeword_rows),
+    ledger: Ledger.new(settings.window),
+    newest: 0,
+  }
+}
+
+pub fn Receiver.has_delivered(self, serial: Serial) -> Bool { @ledger.has(serial) }
+
+// How many frames have evidence in the pool.
+pub fn Receiver.buffers_in_use(self) -> Size { @pool.in_use() }
+
+// Takes an installment's header, and a confidence for each of its bits. Installments may be lost,
+// duplicated, delayed or reordered. If one is rejected, carry on as if it had been lost.
+pub fn Receiver.receive(edit self, message: [u8], heard: [Confidence]) -> Reception fails Rejected {
+  // A frame is delivered only once, and is only recorded as delivered when it's handed over.
+  claim if succeeds and result.frame is some(frame) { not (old self).has_delivered(frame.serial) }
+  claim if succeeds {
+    every serial: Serial {
+      @has_delivered(serial) == ((old self).has_delivered(serial) or result.frame?.serial == serial)
+    }
+  }
+
+  // What's delivered is the payload of a block whose checksum passes for that very frame.
+  claim if succeeds and result.frame is some(frame) {
+    @decoder.guess.starts_with(frame.payload)
+      and passes_checksum(@id_of(frame.serial), @decoder.guess, frame.payload.size)
+  }
+
+  claim if fails { identical(self, old self) }
+
+  header = read_header(@settings, message, @newest) else fail :bad_header
+  if header.first_row >= @codeword_rows or header.rows > @codeword_rows { fail :bad_header }
+  if heard.size != Int(header.rows) * row_bits { fail :wrong_size }
+
+  serial = header.serial
+  if @ledger.has(serial) { return @reply(header, :delivered_earlier) }
+  if not @ledger.awaits(serial) { fail :outside_window }
+
+  @newest = max(@newest, serial)
+  if header.rows == 0 { return @reply(header, :needs_more(@pool.held(serial))) }
+
+  at = @pool.add(header, heard)
+  found = @decoder.decode(@id_of(serial), @pool.buffers[at].evidence) else {
+    @pool.ration()
+    held = @pool.held(serial)
+    return @reply(header, if held.rows == 0 { :no_room } else { :needs_more(held) })
+  }
+
+  @pool.release(serial)
+  @ledger.record(serial)
+  frame = Frame { serial, payload: @decoder.guess[..found.size] }
+  Reception { ..@reply(header, :decoded(found.rounds)), frame }
+}
+
+fn Receiver.id_of(self, serial: Serial) -> FrameId {
+  FrameId { session: @settings.session, serial }
+}
+
+fn Receiver.reply(self, header: Header, outcome: Outcome) -> Reception {
+  report = Report { serial: header.serial, attempt: header.attempt, outcome }
+  Reception { report: write_report(@settings, report), frame: none }
+}
