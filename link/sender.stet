@@ -1,0 +1,191 @@
+// The sending end of a link. It has no clock of its own: `now` is the time since any fixed moment.
+import ../coding/block { FrameId, Serial, rows_for, seal }
+import ../coding/code { Code, row_bytes }
+import ./buffer { nothing_held }
+import ./outgoing { Outgoing }
+import ./pace { Pace }
+import ./settings { Settings }
+import ./wire { Header, Held, Message, Outcome, read_report, write_header }
+
+pub type Sender {
+  settings: Settings,
+  timeout: Duration,
+  code: Code,
+  codeword: List<u8>,
+  pace: Pace,
+  next_serial: Serial,
+  frames: Map<Serial, Pending>,
+  // The frames that have something to send, and the deadlines of those that wait, in order. An
+  // entry in either is skipped if its frame has moved on.
+  ready: Heap<Serial>,
+  timers: Deque<Timer>,
+}
+  // Only a report can make the sender forget a frame.
+  claim every pub method except [hear_report] {
+    every serial: Serial {
+      if (old self).is_pending(serial) { @is_pending(serial) }
+    }
+  }
+
+type Pending { outgoing: Outgoing, attempt: u8, stage: Stage }
+type Stage = unsent | waiting_until(Duration) | overdue | needs_more(Held)
+type Timer { serial: Serial, deadline: Duration }
+
+// The modem has to carry the header intact or not at all, and sends the bits as they are, the
+// lowest of each byte first. A poll has no bits.
+pub data Installment { serial: Serial, header: Message, bits: List<u8> }
+
+pub type Refused = too_large | window_full
+
+Refused is Shown {
+  fn text(self) -> Text {
+    match self {
+      :too_large => "the payload is larger than the link's max_payload"
+      :window_full => "the link's window is full"
+    }
+  }
+}
+
+pub data BadReport {}
+
+BadReport is Shown {
+  fn text(self) -> Text {
+    "the report is damaged, long out of date or from another link"
+  }
+}
+
+pub type Timeout = Duration where it > 0s
+
+// If no report on an installment comes within `timeout`, the sender asks for one. Make it a little
+// longer than a round trip, including the time that it takes to send an installment.
+pub fn Sender.new(settings: Settings, timeout: Timeout) -> Sender {
+  code = Code.new(rows_for(settings.max_payload))
+  Sender {
+    settings,
+    timeout,
+    codeword: List.filled(code.rows() * row_bytes, u8(0)),
+    pace: Pace.new(code.data_rows),
+    code,
+    next_serial: 0,
+    frames: Map(),
+    ready: Heap(),
+    timers: Deque(),
+  }
+}
+
+// Whether the frame has been accepted, and hasn't yet been reported as delivered.
+pub fn Sender.is_pending(self, serial: Serial) -> Bool { @frames.has(serial) }
+
+pub fn Sender.is_idle(self) -> Bool { @frames.is_empty() }
+
+// A frame can start once the one a window before it has been delivered.
+pub fn Sender.has_room(self) -> Bool {
+  @next_serial < @settings.window or not @is_pending(@next_serial - @settings.window)
+}
+
+// Queues a frame, and returns the serial that it will be delivered with.
+pub fn Sender.send(edit self, payload: [u8]) -> Serial fails Refused {
+  claim fails == (payload.size > @settings.max_payload or not (old self).has_room())
+  claim if succeeds { @is_pending(result) } else { identical(self, old self) }
+  claim if succeeds { result == old @next_serial and @next_serial == result + 1 }
+
+  if payload.size > @settings.max_payload { fail :too_large }
+  if not @has_room() { fail :window_full }
+
+  serial = @next_serial
+  @next_serial += 1
+  var block = List.filled(@code.data_rows * row_bytes, u8(0))
+  seal(FrameId { session: @settings.session, serial }, payload, edit block)
+  @frames[serial] = Pending { outgoing: Outgoing.new(block), attempt: 0, stage: :unsent }
+  @ready.push(serial, is_older)
+  serial
+}
+
+// Returns what to transmit now, oldest frame first. Call it whenever the modem is free.
+pub fn Sender.next_installment(edit self, now: Duration) -> Installment? {
+  @expire_timers(now)
+  while @ready.pop(is_older) is some(serial) {
+    decreases @ready.size
+
+    edit frame = @frames.get(serial) else continue
+    count = match frame.stage {
+      :unsent => @pace.first_rows()
+      :needs_more(held) => {
+        frame.attempt +%= 1
+        @pace.further_rows(held)
+      }
+      // It may be only the report that was lost, and a poll is the cheapest way to find out.
+      :overdue => 0
+      :waiting_until(_) => panic("a frame that's waiting isn't in the queue")
+    }
+
+    rows = frame.outgoing.next_rows(@code, count, edit @codeword)
+    deadline = now + @timeout
+    frame.stage = :waiting_until(deadline)
+    @timers.push_back(Timer { serial, deadline })
+
+    header = Header {
+      serial,
+      attempt: frame.attempt,
+      first_row: u16(rows.first_row),
+      rows: u16(count),
+    }
+
+    return Installment { serial, header: write_header(@settings, header), bits: rows.bits }
+  }
+
+  none
+}
+
+// After `next_installment` returns none, it has nothing more before this time, unless there's a new
+// frame or a report.
+pub fn Sender.next_deadline(self) -> Duration? { @timers.first()?.deadline }
+
+fn Sender.expire_timers(edit self, now: Duration) {
+  while @timers.first() is some(timer) and timer.deadline <= now {
+    decreases @timers.size
+
+    if edit @frames.get(timer.serial) is some(frame)
+        and frame.stage == :waiting_until(timer.deadline) {
+      frame.stage = :overdue
+      @ready.push(timer.serial, is_older)
+    }
+
+    _ = @timers.pop_front()
+  }
+}
+
+// Takes a report from the receiver. Reports may be lost, duplicated, delayed or reordered. If one
+// is rejected, carry on as if it had been lost.
+pub fn Sender.hear_report(edit self, message: [u8]) fails BadReport {
+  // A frame is only forgotten when a report says that this very frame was delivered.
+  claim every serial: Serial {
+    if (old self).is_pending(serial) and not @is_pending(serial) {
+      read_report(@settings, message, @next_serial) is some(report)
+        and report.serial == serial
+        and report.outcome is :decoded(_) | :delivered_earlier
+    }
+  }
+
+  claim if fails { identical(self, old self) }
+
+  report = read_report(@settings, message, @next_serial) else fail BadReport {}
+  edit frame = @frames.get(report.serial) else return
+  if frame.stage is :unsent { fail BadReport {} }
+
+  held = match report.outcome {
+    :decoded(_) | :delivered_earlier => {
+      _ = @frames.swap_remove(report.serial)
+      return
+    }
+    :needs_more(held) => held
+    :no_room => nothing_held
+  }
+
+  // Each installment is only followed up once, however many reports there are on it.
+  if report.attempt != frame.attempt or frame.stage is :needs_more(_) { return }
+  if frame.stage is :waiting_until(_) { @ready.push(report.serial, is_older) }
+  frame.stage = :needs_more(held)
+}
+
+fn is_older(a: Serial, b: Serial) -> Bool { a < b }

@@ -1,0 +1,92 @@
+import ./wire { Report, read_header, write_report }
+
+// A block has 17 rows, and a first installment starts at 34.
+const link = Settings { session: 3, max_payload: 128, window: 2 }
+
+const held_first: Outcome = :needs_more(Held { rows: 34, has_data: true })
+
+fn Sender.next_header(edit self, now: Duration) -> Header? {
+  installment = try @next_installment(now)
+  header =
+    read_header(link, installment.header, installment.serial) else panic("it doesn't read back")
+  expect installment.bits.size == Int(header.rows) * 8
+  header
+}
+
+fn Sender.tell(edit self, serial: Serial, attempt: u8, outcome: Outcome) {
+  @hear_report(write_report(link, Report { serial, attempt, outcome }))
+}
+
+// Its first frame has gone out at time 0.
+fn waiting_sender() -> Sender {
+  var sender = Sender.new(link, 1s)
+  expect sender.send("first") == 0
+  expect sender.next_header(0s) == Header { serial: 0, attempt: 0, first_row: 0, rows: 34 }
+  sender
+}
+
+test "a delivered frame is forgotten" {
+  var sender = waiting_sender()
+  expect sender.is_pending(0) and not sender.is_idle()
+  sender.tell(0, 0, each(Outcome.decoded(3), :delivered_earlier))
+  expect sender.is_idle() and sender.next_header(1h) is none and sender.next_deadline() is none
+}
+
+test "a failure is answered once, with fresh parity, and ahead of new frames" {
+  var sender = waiting_sender()
+  _ = sender.send("second")
+  for _ in 0..2 { sender.tell(0, 0, held_first) }
+  expect sender.next_header(500ms)
+    is some(Header { serial: 0, attempt: 1, first_row: 34, rows: 1..=17 })
+  sender.tell(0, 0, held_first)
+  expect sender.next_header(500ms)?.serial == 1
+  expect sender.next_header(1499ms) is none
+}
+
+test "silence is answered with polls, and a lost installment with parity" {
+  var sender = waiting_sender()
+  expect sender.next_header(999ms) is none and sender.next_deadline() == 1s
+  for now in [1s, 2s] {
+    expect sender.next_header(now) == Header { serial: 0, attempt: 0, first_row: 34, rows: 0 }
+  }
+
+  sender.tell(0, 0, :needs_more(nothing_held))
+  expect sender.next_header(2s) == Header { serial: 0, attempt: 1, first_row: 34, rows: 34 }
+}
+
+test "a report that comes while a poll is queued replaces the poll" {
+  var sender = waiting_sender()
+  _ = sender.send("second")
+  _ = sender.next_header(0s)
+  expect sender.next_header(1s)?.serial == 0
+  sender.tell(1, 0, held_first)
+  expect sender.next_header(1s) is some(Header { serial: 1, attempt: 1, .. })
+  expect sender.next_header(1s) is none
+}
+
+test "the window only moves when its oldest frame is delivered" {
+  var sender = waiting_sender()
+  _ = sender.send("second")
+  _ = sender.next_header(0s)
+  sender.tell(1, 0, :decoded(1))
+  expect sender.send("third") fails :window_full
+  sender.tell(0, 0, :decoded(1))
+  expect sender.send("x".repeat(129)) fails :too_large
+  expect sender.send("x".repeat(128)) == 2
+}
+
+test "a report from before a wrap doesn't settle the frame that now has its number" {
+  var sender = Sender { ..Sender.new(link, 1s), next_serial: 65_536 }
+  _ = sender.send("late")
+  _ = sender.next_header(0s)
+  expect sender.tell(0, 0, :decoded(1)) fails BadReport {}
+  expect sender.is_pending(65_536)
+}
+
+test "a report that's garbled, or is about a frame that hasn't gone out, is rejected" {
+  var sender = Sender.new(link, 1s)
+  _ = sender.send("first")
+  expect sender.hear_report("hello world") fails BadReport {}
+  expect sender.tell(0, 0, :decoded(1)) fails BadReport {}
+  expect sender.is_pending(0)
+}
