@@ -1,0 +1,140 @@
+// Tests of the two ends together, through the package's public names.
+import random
+import ./channel { Channel }
+
+expect confidence_of(-1.5) == -6
+
+// A step's number picks one of all the messages that have ever been sent, so any of them can be
+// lost, duplicated or overtaken.
+type Step = send | transmit | arrive(u8, Signal) | report(u8) | damage(u8, u8) | wait
+
+table Signal | snr_db: F64 {
+  clear      | 10.0
+  faint      | -2.0
+  buried     | -15.0
+  // The receiver is certain of bits that have nothing to do with the frame.
+  jammed     | 10.0
+}
+
+// Both ends, and all that has passed between them.
+type World {
+  sender: Sender,
+  receiver: Receiver,
+  channel: Channel = Channel.new(1),
+  rng: random.Rng = random.new(2),
+  now: Duration = 0s,
+  installments: List<Installment> = [],
+  reports: List<Message> = [],
+  payloads: List<List<u8>> = [],
+  delivered: Set<Int> = Set(),
+  // For each frame, every bit that has gone out.
+  streams: List<List<u8>> = [],
+}
+
+// A block has 2 rows, and a codeword has 10.
+const link = Settings { session: 1, max_payload: 8, window: 3 }
+const codeword_size = 80
+
+fn World.send(edit self) {
+  if not @sender.has_room() { return }
+  payload = @rng.bytes(@rng.below(9))
+  expect @sender.send(payload) == @payloads.size
+  @payloads.push(payload)
+  @streams.push([])
+}
+
+fn World.transmit(edit self) -> Installment? {
+  installment = try @sender.next_installment(@now)
+  @installments.push(installment)
+  @streams[installment.serial].extend(installment.bits)
+  installment
+}
+
+fn World.arrive(edit self, installment: Installment, signal: Signal) -> Message {
+  bits = if signal is :jammed { @rng.bytes(installment.bits.size) } else { copy installment.bits }
+  reception = @receiver.receive(installment.header, @channel.carry(bits, signal.snr_db))
+  if reception.frame is some(frame) {
+    expect frame.payload == @payloads[frame.serial] and not @delivered.has(frame.serial)
+    @delivered.add(frame.serial)
+  }
+
+  expect @receiver.buffers_in_use() <= 1
+  @reports.push(reception.report)
+  reception.report
+}
+
+fn World.take_step(edit self, step: Step) {
+  match step {
+    :send => @send()
+    :transmit => _ = @transmit()
+    :arrive(pick, signal) => if recent(@installments, pick) is some(installment) {
+      _ = @arrive(installment, signal)
+    }
+    :report(pick) => if recent(@reports, pick) is some(report) { @sender.hear_report(report) }
+    :damage(pick, bit) => if recent(@installments, pick) is some(installment) {
+      var header = copy installment.header
+      header[bit % 88 / 8] ^= u8(1) << (bit % 8)
+      expect @receiver.receive(header, @channel.carry(installment.bits, 10.0)) fails :bad_header
+    }
+    :wait => @now += 1s
+  }
+
+  expect every serial in 0..@payloads.size { @sender.is_pending(serial) or @delivered.has(serial) }
+}
+
+fn recent<T: Copy>(items: [T], pick: u8) -> T? {
+  if items.is_empty() { none } else { items[items.size - 1 - Int(pick) % items.size] }
+}
+
+// Lets the link run with no losses, though its signal is faint.
+fn World.settle(edit self) {
+  for _ in 0..200 {
+    @now += 1s
+    var batch = List<Installment>()
+    while @transmit() is some(installment) { batch.push(installment) }
+
+    // The newest frames come first, which is the worst order for the oldest.
+    for installment in reverse batch { @sender.hear_report(@arrive(installment, :faint)) }
+  }
+}
+
+fn World.expect_finished(self) {
+  expect @sender.is_idle() and @delivered.size == @payloads.size
+  expect @receiver.buffers_in_use() == 0
+  for serial, stream in @streams {
+    expect stream.starts_with(@payloads[serial])
+    for at in codeword_size..stream.size { expect stream[at] == stream[at - codeword_size] }
+  }
+}
+
+fn new_world() -> World {
+  World { sender: Sender.new(link, 1s), receiver: Receiver.new(link, 1) }
+}
+
+test "whatever the link does, each frame comes out once and intact" (steps: List<Step>) {
+  var world = new_world()
+  for step in [Step.send, :send, :transmit, :transmit] { world.take_step(step) }
+  for step in steps { world.take_step(step) }
+  world.settle()
+  world.expect_finished()
+}
+
+test "the same holds over a long run" (seed: u8) {
+  var world = new_world(), rng = random.new(seed)
+  for _ in 0..60 {
+    signal = try rng.choice(Signal.all)
+    steps = [
+      Step.send,
+      :transmit,
+      :arrive(u8(rng.below(3)), signal),
+      :report(u8(rng.below(3))),
+      :wait,
+    ]
+    for step in steps {
+      if rng.chance(0.8) { world.take_step(step) }
+    }
+  }
+
+  world.settle()
+  world.expect_finished()
+}
