@@ -1,0 +1,29 @@
+const link = Settings { session: 1, max_payload: 64, window: 8 }
+
+test "a frame takes its airtime and the delay to arrive, and as long again to be settled" {
+  var hop = Hop.new(link, Options { symbols_per_second: 1000, header_symbols: 48, delay: 1s })
+  _ = hop.send("hello")
+
+  // Its first installment is 18 rows of 64 bits, so with the header it takes 1.2 s to send.
+  expect hop.run(2199ms, 10.0).is_empty()
+  expect hop.run(2ms, 10.0) == [Frame { serial: 0, payload: copy "hello".bytes }]
+  expect hop.run(998ms, 10.0).is_empty() and not hop.sender.is_idle()
+  expect hop.run(1h, 10.0).is_empty() and hop.sender.is_idle()
+  expect hop.totals == Totals { symbols: 1200, installments: 1, frames: 1, payload_bytes: 5 }
+}
+
+test "every frame gets through losses, a blackout and a deep fade, with two buffers" (seed: u8) {
+  var hop = Hop.new(link, Options { loss: 0.2, buffers: 2, seed })
+  for serial in 0..8 { _ = hop.send("frame {serial}") }
+  expect hop.run(1s, -40.0).is_empty()
+
+  frames = hop.run(10m, -6.0).sorted_by(frame => frame.serial)
+  expect frames.map(frame => frame.payload.utf8_lossy()) == List.filled_by(8, i => "frame {i}")
+  expect hop.sender.is_idle() and hop.totals.most_buffers_in_use == 2
+}
+
+test "time passes on a hop with no delay that loses everything" {
+  var hop = Hop.new(link, Options { delay: 0s, loss: 1.0, header_symbols: 0 })
+  _ = hop.send("lost")
+  expect hop.run(1s, 10.0).is_empty() and hop.now == 1s and hop.sender.is_pending(0)
+}
