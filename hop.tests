@@ -12,7 +12,8 @@ test "a frame takes its airtime and the delay to arrive, and as long again to be
   expect hop.totals == Totals { symbols: 1200, installments: 1, frames: 1, payload_bytes: 5 }
 }
 
-test "every frame gets through losses, a blackout and a deep fade, with two buffers" (seed: u8) {
+test "every frame gets through losses, a blackout and a deep fade, with two buffers" {
+  seed = each(0..8)
   var hop = Hop.new(link, Options { loss: 0.2, buffers: 2, seed })
   for serial in 0..8 { _ = hop.send("frame {serial}") }
   expect hop.run(1s, -40.0).is_empty()
