@@ -28,3 +28,23 @@ test "time passes on a hop with no delay that loses everything" {
   _ = hop.send("lost")
   expect hop.run(1s, 10.0).is_empty() and hop.now == 1s and hop.sender.is_pending(0)
 }
+
+// Keeps the link busy for some seconds, and returns how many installments each frame took.
+fn Hop.work(edit self, seconds: Int, snr_db: F64) -> F64 {
+  before = @totals
+  for _ in 0..10 * seconds {
+    while @sender.has_room() { _ = @send("traffic") }
+    _ = @run(100ms, snr_db)
+  }
+
+  F64(@totals.installments - before.installments) / F64(@totals.frames - before.frames)
+}
+
+test "the code rate follows the weather down and up again, and most frames then need one try" {
+  var hop = Hop.new(Settings { session: 1, max_payload: 128, window: 16 })
+  for (snr_db, low, high) in [(-3.0, 0.25, 0.4), (4.0, 0.75, 0.85)] {
+    _ = hop.work(8, snr_db)
+    expect hop.work(3, snr_db) < 1.25
+    expect low < hop.sender.code_rate() < high
+  }
+}

@@ -1,6 +1,17 @@
-// Decides how many rows each installment has.
+// Decides how many rows each installment has, and learns that from recent outcomes.
+//
+// Each outcome suggests an amount of parity, and the estimate moves part of the way there. The
+// suggestion is relative to what that frame was sent, and not to the estimate. Otherwise the
+// hundreds of reports that are in the air at once would each correct the same mistake, and
+// overshoot.
 import ../coding/code { DataRows, passes }
-import ./wire { Held }
+import ../coding/decoder { Rounds }
+import ./wire { Held, Outcome }
+
+// How far the estimate moves toward each suggestion. A failure costs a round trip and a buffer, so
+// it counts for more.
+const success_weight = 0.0625
+const failure_weight = 0.25
 
 pub type Pace {
   data_rows: DataRows,
@@ -29,4 +40,38 @@ pub fn Pace.further_rows(self, held: Held) -> Size {
 
   // Each try costs a round trip, so add enough to make a difference: an eighth is 0.6 dB or more.
   max(wanted - held.rows, Int(held.rows) / 8).clamp(1, @data_rows * (passes + 1))
+}
+
+// Learns from what became of a frame, when the receiver had all `rows` that were sent of it.
+pub fn Pace.learn(edit self, rows: Size, outcome: Outcome) {
+  parity = F64(rows - @data_rows)
+  match outcome {
+    :decoded(rounds) => @move_toward(parity * share_to_keep(rounds), success_weight)
+    :needs_more(_) => @raise_toward(parity * 1.3)
+    // This frame will have to be rebuilt from parity, which is the dearest way to get it there.
+    :no_room => @raise_toward(parity * 1.6)
+    :delivered_earlier => {}
+  }
+}
+
+// The fewer rounds a frame took, the more parity it had to spare. So the sender can find the edge
+// without going over it. These come from the rounds and error rates that bench/decoder.stet prints.
+table share_to_keep(rounds: Rounds) -> F64 {
+  0     => 0.5
+  1     => 0.7
+  2     => 0.85
+  3     => 0.92
+  4     => 0.96
+  5     => 0.99
+  6..=8 => 1.02
+  else  => 1.08
+}
+
+fn Pace.raise_toward(edit self, suggestion: F64) {
+  if suggestion > @parity { @move_toward(suggestion, failure_weight) }
+}
+
+// The estimate stays near what can be sent, so that it comes back quickly after a blackout.
+fn Pace.move_toward(edit self, suggestion: F64, weight: F64) {
+  @parity += (min(suggestion, F64(@data_rows * passes)) - @parity) * weight
 }

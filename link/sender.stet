@@ -27,7 +27,15 @@ pub type Sender {
     }
   }
 
-type Pending { outgoing: Outgoing, attempt: u8, stage: Stage }
+type Pending {
+  outgoing: Outgoing,
+  attempt: u8 = 0,
+  stage: Stage = :unsent,
+  // Whether the receiver has all that was sent. If not, the outcome doesn't show what the channel
+  // needs.
+  is_intact: Bool = true,
+}
+
 type Stage = unsent | waiting_until(Duration) | overdue | needs_more(Held)
 type Timer { serial: Serial, deadline: Duration }
 
@@ -78,6 +86,9 @@ pub fn Sender.is_pending(self, serial: Serial) -> Bool { @frames.has(serial) }
 
 pub fn Sender.is_idle(self) -> Bool { @frames.is_empty() }
 
+// The share of a first installment that's data, as the sender has learned it so far.
+pub fn Sender.code_rate(self) -> F64 { F64(@code.data_rows) / F64(@pace.first_rows()) }
+
 // A frame can start once the one a window before it has been delivered.
 pub fn Sender.has_room(self) -> Bool {
   @next_serial < @settings.window or not @is_pending(@next_serial - @settings.window)
@@ -96,7 +107,7 @@ pub fn Sender.send(edit self, payload: [u8]) -> Serial fails Refused {
   @next_serial += 1
   var block = List.filled(@code.data_rows * row_bytes, u8(0))
   seal(FrameId { session: @settings.session, serial }, payload, edit block)
-  @frames[serial] = Pending { outgoing: Outgoing.new(block), attempt: 0, stage: :unsent }
+  @frames[serial] = Pending { outgoing: Outgoing.new(block) }
   @ready.push(serial, is_older)
   serial
 }
@@ -173,6 +184,11 @@ pub fn Sender.hear_report(edit self, message: [u8]) fails BadReport {
   edit frame = @frames.get(report.serial) else return
   if frame.stage is :unsent { fail BadReport {} }
 
+  // Each installment is only learned from and followed up once, however many reports there are on
+  // it.
+  is_news = report.attempt == frame.attempt and frame.stage is not :needs_more(_)
+  if is_news { frame.teach(edit @pace, report.outcome) }
+
   held = match report.outcome {
     :decoded(_) | :delivered_earlier => {
       _ = @frames.swap_remove(report.serial)
@@ -182,10 +198,15 @@ pub fn Sender.hear_report(edit self, message: [u8]) fails BadReport {
     :no_room => nothing_held
   }
 
-  // Each installment is only followed up once, however many reports there are on it.
-  if report.attempt != frame.attempt or frame.stage is :needs_more(_) { return }
+  if not is_news { return }
   if frame.stage is :waiting_until(_) { @ready.push(report.serial, is_older) }
   frame.stage = :needs_more(held)
+}
+
+fn Pending.teach(edit self, edit pace: Pace, outcome: Outcome) {
+  if outcome is :needs_more(held) and held.rows != @outgoing.rows_sent { @is_intact = false }
+  if @is_intact { pace.learn(@outgoing.rows_sent, outcome) }
+  if outcome is :no_room { @is_intact = false }
 }
 
 fn is_older(a: Serial, b: Serial) -> Bool { a < b }

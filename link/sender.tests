@@ -90,3 +90,22 @@ test "a report that's garbled, or is about a frame that hasn't gone out, is reje
   expect sender.tell(0, 0, :decoded(1)) fails BadReport {}
   expect sender.is_pending(0)
 }
+
+test "a failure lowers the code rate once, and a success with parity to spare raises it" {
+  var failed = waiting_sender(), passed = waiting_sender()
+  failed.tell(0, 0, held_first)
+  rate = failed.code_rate()
+  failed.tell(0, 0, held_first)
+  expect rate < 0.5 and failed.code_rate() == rate
+
+  passed.tell(0, 0, :decoded(0))
+  expect passed.pace != Pace.new(17) and passed.code_rate() >= 0.5
+}
+
+test "nothing is learned about the channel from a frame that lost an installment" {
+  var sender = waiting_sender()
+  sender.tell(0, 0, :needs_more(nothing_held))
+  _ = sender.next_header(0s)
+  sender.tell(0, 1, :decoded(9))
+  expect sender.pace == Pace.new(17)
+}
