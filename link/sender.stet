@@ -19,6 +19,10 @@ pub type Sender {
   // entry in either is skipped if its frame has moved on.
   ready: Heap<Serial>,
   timers: Deque<Timer>,
+  // How many frames are waiting for a report, and how many may be. In a fade so deep that every
+  // frame needs a buffer, symbols that are spent on more frames than the pool holds are wasted.
+  waiting: Size,
+  max_waiting: Size,
 }
   // Only a report can make the sender forget a frame.
   claim every pub method except [hear_report] {
@@ -34,6 +38,8 @@ type Pending {
   // Whether the receiver has all that was sent. If not, the outcome doesn't show what the channel
   // needs.
   is_intact: Bool = true,
+  // Whether the latest installment builds on evidence in the receiver's pool.
+  uses_buffer: Bool = false,
 }
 
 type Stage = unsent | waiting_until(Duration) | overdue | needs_more(Held)
@@ -78,6 +84,8 @@ pub fn Sender.new(settings: Settings, timeout: Timeout) -> Sender {
     frames: Map(),
     ready: Heap(),
     timers: Deque(),
+    waiting: 0,
+    max_waiting: settings.window,
   }
 }
 
@@ -115,7 +123,7 @@ pub fn Sender.send(edit self, payload: [u8]) -> Serial fails Refused {
 // Returns what to transmit now, oldest frame first. Call it whenever the modem is free.
 pub fn Sender.next_installment(edit self, now: Duration) -> Installment? {
   @expire_timers(now)
-  while @ready.pop(is_older) is some(serial) {
+  while @waiting < @max_waiting and @ready.pop(is_older) is some(serial) {
     decreases @ready.size
 
     edit frame = @frames.get(serial) else continue
@@ -123,6 +131,7 @@ pub fn Sender.next_installment(edit self, now: Duration) -> Installment? {
       :unsent => @pace.first_rows()
       :needs_more(held) => {
         frame.attempt +%= 1
+        frame.uses_buffer = held.rows > 0
         @pace.further_rows(held)
       }
       // It may be only the report that was lost, and a poll is the cheapest way to find out.
@@ -134,6 +143,7 @@ pub fn Sender.next_installment(edit self, now: Duration) -> Installment? {
     deadline = now + @timeout
     frame.stage = :waiting_until(deadline)
     @timers.push_back(Timer { serial, deadline })
+    @waiting += 1
 
     header = Header {
       serial,
@@ -159,6 +169,7 @@ fn Sender.expire_timers(edit self, now: Duration) {
     if edit @frames.get(timer.serial) is some(frame)
         and frame.stage == :waiting_until(timer.deadline) {
       frame.stage = :overdue
+      @waiting -= 1
       @ready.push(timer.serial, is_older)
     }
 
@@ -189,18 +200,24 @@ pub fn Sender.hear_report(edit self, message: [u8]) fails BadReport {
   is_news = report.attempt == frame.attempt and frame.stage is not :needs_more(_)
   if is_news { frame.teach(edit @pace, report.outcome) }
 
-  held = match report.outcome {
+  was_waiting = frame.stage is :waiting_until(_)
+  match report.outcome {
     :decoded(_) | :delivered_earlier => {
+      if not frame.uses_buffer { @max_waiting = min(@max_waiting + 1, @settings.window) }
       _ = @frames.swap_remove(report.serial)
-      return
     }
-    :needs_more(held) => held
-    :no_room => nothing_held
+    :needs_more(_) | :no_room if not is_news => return
+    :needs_more(held) => frame.stage = :needs_more(held)
+    :no_room => {
+      frame.stage = :needs_more(nothing_held)
+      @max_waiting = max(min(@max_waiting, @waiting) - 1, 1)
+    }
   }
 
-  if not is_news { return }
-  if frame.stage is :waiting_until(_) { @ready.push(report.serial, is_older) }
-  frame.stage = :needs_more(held)
+  if was_waiting {
+    @waiting -= 1
+    if @is_pending(report.serial) { @ready.push(report.serial, is_older) }
+  }
 }
 
 fn Pending.teach(edit self, edit pace: Pace, outcome: Outcome) {

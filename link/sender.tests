@@ -109,3 +109,28 @@ test "nothing is learned about the channel from a frame that lost an installment
   sender.tell(0, 1, :decoded(9))
   expect sender.pace == Pace.new(17)
 }
+
+test "when the receiver runs out of room, fewer frames go out, until one decodes without a buffer" {
+  var sender = waiting_sender()
+  _ = sender.send("second")
+  _ = sender.next_header(0s)
+  sender.tell(1, 0, :no_room)
+  expect sender.next_header(0s) is none
+
+  sender.tell(0, 0, held_first)
+  expect sender.next_header(0s)?.serial == 0 and sender.next_header(0s) is none
+  sender.tell(0, 1, :decoded(5))
+  _ = sender.send("third")
+  expect sender.next_header(0s)?.serial == 1 and sender.next_header(0s) is none
+
+  sender.tell(1, 1, :decoded(5))
+  _ = sender.send("fourth")
+  expect sender.next_header(0s)?.serial == 2 and sender.next_header(0s)?.serial == 3
+}
+
+test "a sender that's holding back still polls" {
+  var sender = waiting_sender()
+  sender.tell(0, 0, :no_room)
+  expect sender.next_header(0s)?.attempt == 1
+  expect sender.next_header(1s)?.rows == 0
+}
