@@ -1,6 +1,7 @@
-// Tests of the two ends together, through the package's public names.
+// Tests of the two ends together.
 import random
 import ./channel { Channel }
+import ./coding/code { Code }
 
 expect confidence_of(-1.5) == -6
 
@@ -102,8 +103,12 @@ fn World.expect_finished(self) {
   expect @sender.is_idle() and @delivered.size == @payloads.size
   expect @receiver.buffers_in_use() == 0
   for serial, stream in @streams {
-    expect stream.starts_with(@payloads[serial])
-    for at in codeword_size..stream.size { expect stream[at] == stream[at - codeword_size] }
+    var sealed = [u8(0); 16], codeword = [u8(0); codeword_size]
+    block.seal(block.FrameId { session: 1, serial }, @payloads[serial], edit sealed)
+    Code.new(2).encode(sealed, edit codeword)
+
+    // The whole codeword went out before any of it went again.
+    for at, byte in stream { expect byte == codeword[at % codeword_size] }
   }
 }
 
