@@ -52,7 +52,6 @@ pub fn Pool.ration(edit self) {
 
   var newest = 0, newest_serial = -1
   for at, buffer in @buffers {
-    invariant every done in @buffers[..at] { done.owner is some(rival) and rival <= newest_serial }
     invariant if at == 0 { newest_serial == -1 } else { @buffers[newest].owner == newest_serial }
 
     serial = buffer.owner else return

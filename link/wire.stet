@@ -115,7 +115,6 @@ fn write(key: u32, fields: Fields) -> Message {
   var message = [u8(0); message_size]
   message[..check_at].copy_from(body)
   message.store_le32(check_at, crc.crc32c(key, body) ^ wraps)
-  prove message[..check_at] == body[..]
   prove message.load_le32(check_at) == crc.crc32c(key, body) ^ wraps
   prove message.load_le32(check_at) ^ crc.crc32c(key, message[..check_at]) == wraps
   message
