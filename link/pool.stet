@@ -12,7 +12,13 @@ import ./wire { Header, Held }
 pub type Capacity = Size where it >= 1
 
 pub type Pool { pub readonly buffers: List<Buffer> } where buffers.size >= 2
-  claim every method { @buffers.size == old @buffers.size }
+  claim every method { @is_same_size_as(old self) }
+
+// Whether two pools have the same number of buffers, of the same sizes.
+pub spec fn Pool.is_same_size_as(self, other: Pool) -> Bool {
+  @buffers.size == other.buffers.size
+    and every i, buffer in @buffers { buffer.evidence.size == other.buffers[i].evidence.size }
+}
 
 pub fn Pool.new(capacity: Capacity, codeword_rows: u16) -> Pool {
   claim result.buffers.size == capacity + 1

@@ -24,7 +24,7 @@ pub type Receiver {
     }
   }
 
-  claim every pub method { @pool.buffers.size == old @pool.buffers.size }
+  claim every pub method { @pool.is_same_size_as(old @pool) }
 
 pub data Frame { serial: Serial, payload: List<u8> }
 
