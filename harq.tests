@@ -9,12 +9,13 @@ expect confidence_of(-1.5) == -6
 // lost, duplicated or overtaken.
 type Step = send | transmit | arrive(u8, Signal) | report(u8) | damage(u8, u8) | wait
 
-table Signal | snr_db: F64 {
-  clear      | 10.0
-  faint      | -2.0
-  buried     | -15.0
+table Signal  | snr_db: F64 {
+  clear       | 10.0
+  faint       | -2.0
+  buried      | -15.0
+  blacked_out | -40.0
   // The receiver is certain of bits that have nothing to do with the frame.
-  jammed     | 10.0
+  jammed      | 10.0
 }
 
 // Both ends, and all that has passed between them.
@@ -87,16 +88,19 @@ fn recent<T: Copy>(items: [T], pick: u8) -> T? {
   if items.is_empty() { none } else { items[items.size - 1 - Int(pick) % items.size] }
 }
 
+// One round trip of all that the sender has to send, with no losses.
+fn World.exchange(edit self, signal: Signal) {
+  @now += 1s
+  var batch = List<Installment>()
+  while @transmit() is some(installment) { batch.push(installment) }
+
+  // The newest frames come first, which is the worst order for the oldest.
+  for installment in reverse batch { @sender.hear_report(@arrive(installment, signal)) }
+}
+
 // Lets the link run with no losses, though its signal is faint.
 fn World.settle(edit self) {
-  for _ in 0..200 {
-    @now += 1s
-    var batch = List<Installment>()
-    while @transmit() is some(installment) { batch.push(installment) }
-
-    // The newest frames come first, which is the worst order for the oldest.
-    for installment in reverse batch { @sender.hear_report(@arrive(installment, :faint)) }
-  }
+  for _ in 0..200 { @exchange(:faint) }
 }
 
 fn World.expect_finished(self) {
@@ -139,6 +143,51 @@ test "the same holds over a long run" (seed: u8) {
       if rng.chance(0.8) { world.take_step(step) }
     }
   }
+
+  world.settle()
+  world.expect_finished()
+}
+
+// Sends whatever is next, and brings its report straight back.
+fn World.try_once(edit self, signal: Signal) {
+  installment = @transmit() else panic("the sender has given up")
+  @sender.hear_report(@arrive(installment, signal))
+}
+
+// The attempt number wraps after 256 tries.
+test "a frame gets through on its first try after a long blackout" {
+  var world = new_world()
+  world.send()
+  for _ in 0..each(255, 256, 257, 600) { world.try_once(:blacked_out) }
+  expect world.delivered.is_empty()
+
+  world.try_once(:clear)
+  world.expect_finished()
+}
+
+test "a frame gets through after so many losses that its attempt number comes round again" {
+  // After exactly 255, the receiver takes the next installment for a duplicate of the last that it
+  // heard.
+  (losses, tries) = each((254, 1), (255, 2), (256, 1))
+  var world = new_world()
+  world.send()
+  for _ in 0..100 { world.try_once(:blacked_out) }
+  for _ in 0..losses {
+    expect world.transmit() is some(lost) and not lost.bits.is_empty()
+    world.now += 1s
+    world.try_once(:clear)  // This is a poll.
+  }
+
+  for _ in 0..tries { world.try_once(:clear) }
+  world.expect_finished()
+}
+
+test "a whole window gets through after a long blackout or jamming, with one buffer" {
+  signal = each(Signal.blacked_out, :jammed)
+  var world = new_world()
+  for _ in 0..link.window { world.send() }
+  for _ in 0..300 { world.exchange(signal) }
+  expect world.delivered.is_empty()
 
   world.settle()
   world.expect_finished()

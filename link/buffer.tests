@@ -30,3 +30,11 @@ test "the next frame starts from nothing" {
   buffer.hear(0, 1, 1, -5)
   expect buffer.by_row() == [0, -5] and buffer.held == Held { rows: 1, has_data: false }
 }
+
+test "evidence still adds up once the count of rows has reached its limit" {
+  var buffer = Buffer.new(2)
+  buffer.assign(1)
+  buffer.held.rows = 65_534
+  for attempt in 0..3 { buffer.hear(u8(attempt), 0, 2, 3) }
+  expect buffer.by_row() == [9, 9] and buffer.held.rows == 65_535
+}
