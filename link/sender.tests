@@ -7,14 +7,14 @@ const held_first: Outcome = :needs_more(Held { rows: 34, has_data: true })
 
 fn Sender.next_header(edit self, now: Duration) -> Header? {
   installment = try @next_installment(now)
-  header =
-    read_header(link, installment.header, installment.serial) else panic("it doesn't read back")
+  header = read_header(@settings, installment.header, installment.serial)
+    else panic("it doesn't read back")
   expect installment.bits.size == Int(header.rows) * 8
   header
 }
 
 fn Sender.tell(edit self, serial: Serial, attempt: u8, outcome: Outcome) {
-  @hear_report(write_report(link, Report { serial, attempt, outcome }))
+  @hear_report(write_report(@settings, Report { serial, attempt, outcome }))
 }
 
 // Its first frame has gone out at time 0.
@@ -108,6 +108,38 @@ test "nothing is learned about the channel from a frame that lost an installment
   _ = sender.next_header(0s)
   sender.tell(0, 1, :decoded(9))
   expect sender.pace == Pace.new(17)
+}
+
+test "a frame that lost its buffer teaches that, and then nothing more" {
+  var sender = waiting_sender()
+  sender.tell(0, 0, :no_room)
+  taught = sender.pace
+  expect taught != Pace.new(17)
+
+  _ = sender.next_header(0s)
+  sender.tell(0, 1, each(Outcome.decoded(9), :no_room))
+  expect sender.pace == taught
+}
+
+// Transmits all that it can, and returns the serials.
+fn Sender.flush(edit self) -> List<Serial> {
+  var serials = List<Serial>()
+  while @next_header(0s) is some(header) { serials.push(header.serial) }
+  serials
+}
+
+test "a full pool limits the frames in the air to one fewer than were waiting" {
+  var sender = Sender.new(Settings { ..link, window: 100 }, 1s)
+  for _ in 0..4 { _ = sender.send("early") }
+  expect sender.flush() == [0, 1, 2, 3]
+
+  for _ in 0..10 { _ = sender.send("late") }
+  sender.tell(3, 0, :no_room)
+  expect sender.flush().is_empty()
+
+  // This frame leaves a place, and adds one.
+  sender.tell(0, 0, :decoded(1))
+  expect sender.flush() == [3, 4]
 }
 
 test "when the receiver runs out of room, fewer frames go out, until one decodes without a buffer" {
