@@ -54,6 +54,15 @@ test "silence is answered with polls, and a lost installment with parity" {
   expect sender.next_header(2s) == Header { serial: 0, attempt: 1, first_row: 34, rows: 34 }
 }
 
+test "on a clear channel, a lost first installment is followed by twice the data's size" {
+  var sender = waiting_sender()
+  for _ in 0..200 { sender.pace.learn(sender.pace.first_rows(), :decoded(0)) }
+  expect sender.pace.first_rows() == 21
+
+  sender.tell(0, 0, :needs_more(nothing_held))
+  expect sender.next_header(0s)?.rows == 34
+}
+
 test "a report that comes while a poll is queued replaces the poll" {
   var sender = waiting_sender()
   _ = sender.send("second")

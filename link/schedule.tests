@@ -1,0 +1,129 @@
+// Compares the sender with a plain one that follows NOTES.md. That has no queue, timers or counts
+// to keep in step, and searches a list of all its frames instead.
+import random
+import ./pace { Pace }
+import ./sender { Sender }
+import ./settings { Settings }
+import ./wire { Header, Held, Outcome, Report, read_header, write_report }
+
+// A block has 5 rows, and a codeword has 25.
+const link = Settings { session: 3, max_payload: 32, window: 6 }
+const timeout = 3s
+
+type Frame {
+  tries: Int = 0,
+  rows_sent: Int = 0,
+  // The time by which a report is due, while the frame is in the air.
+  deadline: Duration? = none,
+  // What the receiver held when it asked for more, until that's been answered.
+  request: Held? = none,
+  is_delivered: Bool = false,
+  can_teach: Bool = true,
+  needed_buffer: Bool = false,
+}
+
+type PlainSender { frames: List<Frame> = [], pace: Pace = Pace.new(5), limit: Int = link.window }
+
+fn PlainSender.in_air(self) -> Int { @frames.count(frame => frame.deadline is not none) }
+
+fn PlainSender.oldest(self) -> Int {
+  @frames.find_where(frame => not frame.is_delivered) else @frames.size
+}
+
+fn PlainSender.next_header(edit self, now: Duration) -> Header? {
+  for edit frame in @frames {
+    if frame.deadline is some(deadline) and deadline <= now { frame.deadline = none }
+  }
+
+  if @in_air() >= @limit { return none }
+  serial = try @frames.find_where(frame => not frame.is_delivered and frame.deadline is none)
+  edit frame = @frames[serial]
+  var rows = 0
+  if frame.tries == 0 { rows = @pace.first_rows() }
+  if frame.request.take() is some(held) {
+    rows = @pace.further_rows(held)
+    frame.needed_buffer = held.rows > 0
+  }
+
+  first_row = u16(frame.rows_sent % 25)
+  if rows > 0 { frame.tries += 1 }
+  frame.rows_sent += rows
+  frame.deadline = now + timeout
+  Header { serial, attempt: u8.wrap(frame.tries - 1), first_row, rows: u16(rows) }
+}
+
+fn PlainSender.hear(edit self, report: Report) {
+  in_air = @in_air()
+  edit frame = @frames[report.serial]
+  if frame.is_delivered { return }
+
+  if report.attempt == u8.wrap(frame.tries - 1) and frame.request is none {
+    frame.deadline = none
+    if report.outcome is :needs_more(held) {
+      frame.request = held
+      if held.rows != frame.rows_sent { frame.can_teach = false }
+    }
+
+    if frame.can_teach { @pace.learn(frame.rows_sent, report.outcome) }
+    if report.outcome is :no_room {
+      frame.request = Held { rows: 0, has_data: false }
+      frame.can_teach = false
+      @limit = max(1, min(in_air - 1, @limit - 1))
+    }
+  }
+
+  if report.outcome is :decoded(_) | :delivered_earlier {
+    frame.is_delivered = true
+    frame.deadline = none
+    if not frame.needed_buffer and @limit < link.window { @limit += 1 }
+  }
+}
+
+// Makes up a report on one of the last two installments of a recent frame.
+fn PlainSender.any_report(self, edit rng: random.Rng) -> Report? {
+  serial = @oldest() - 1 + rng.below(link.window + 1)
+  frame = try @frames.get(serial)
+  if frame.tries == 0 { return none }
+
+  rows = try rng.choice([0, frame.rows_sent - 1, frame.rows_sent, frame.rows_sent + 1])
+  outcome: Outcome = match rng.below(8) {
+    0 => :decoded(rng.below(25))
+    1 => :delivered_earlier
+    2 => :no_room
+    else => :needs_more(Held { rows: u16(rows), has_data: rng.chance(0.5) })
+  }
+
+  age = if rng.chance(0.2) { 1 } else { 0 }
+  Report { serial, attempt: u8.wrap(frame.tries - 1 - age), outcome }
+}
+
+test "the sender agrees with a plain one, whatever it's told" (seed: u16) {
+  var sender = Sender.new(link, timeout), plain = PlainSender {}, rng = random.new(seed), now = 0s
+  for _ in 0..400 {
+    match rng.below(10) {
+      0 => now += 1s
+      1..=2 => if sender.has_room() {
+        expect sender.send("frame") == plain.frames.size
+        plain.frames.push(Frame {})
+      }
+      3..=6 => {
+        sent = sender.next_installment(now)
+        header = if sent is some(next) { read_header(link, next.header, 0) } else { none }
+        expect header == plain.next_header(now) and sent?.serial == header?.serial
+      }
+      else => if plain.any_report(edit rng) is some(report) {
+        sender.hear_report(write_report(link, report))
+        plain.hear(report)
+      }
+    }
+
+    expect sender.has_room() == (plain.frames.size - plain.oldest() < link.window)
+    expect sender.code_rate() == 5.0 / F64(plain.pace.first_rows())
+    for serial, frame in plain.frames {
+      expect sender.is_pending(serial) == not frame.is_delivered
+
+      // A caller that sleeps until the next deadline is never late for a poll.
+      if frame.deadline is some(due) { expect sender.next_deadline() is some(next) and next <= due }
+    }
+  }
+}
