@@ -9,6 +9,15 @@ pub const units_per_nat = 4.0
 // byte, and lets later receptions outweigh a burst of interference that looked certain.
 pub const max_confidence: i8 = 31
 
+pub spec fn is_capped(evidence: [Confidence]) -> Bool {
+  every c in evidence { -max_confidence <= c <= max_confidence }
+}
+
+// What's known of a bit after one more reception of it.
+pub spec fn combined(known: Int, heard: Int) -> Int {
+  max(-31, min(known + max(-31, min(heard, 31)), 31))
+}
+
 // Converts a demodulator's log-likelihood ratio, in natural units. A NaN counts as no evidence.
 pub fn confidence_of(log_ratio: F64) -> Confidence {
   if log_ratio.is_nan() { return 0 }
@@ -18,8 +27,13 @@ pub fn confidence_of(log_ratio: F64) -> Confidence {
 // Adds a reception of some bits to what's known of them.
 pub simd fn accumulate(edit known: [Confidence], heard: [Confidence]) {
   require known.size == heard.size
+  claim every i, c in known { c == combined((old known)[i], heard[i]) }
 
   for i in 0..known.size {
+    invariant every j, c in known {
+      c == if j < i { combined((old known)[j], heard[j]) } else { (old known)[j] }
+    }
+
     sum = known[i].saturating_add(heard[i].clamp(-max_confidence, max_confidence))
     known[i] = sum.clamp(-max_confidence, max_confidence)
   }

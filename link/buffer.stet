@@ -1,7 +1,7 @@
 // The soft evidence for one frame: a confidence for each bit of its codeword.
 import ../coding/block { Serial }
 import ../coding/code { row_bits }
-import ../coding/confidence { Confidence, accumulate }
+import ../coding/confidence { Confidence, accumulate, combined, is_capped }
 import ./wire { Header, Held }
 
 pub type Buffer {
@@ -9,8 +9,9 @@ pub type Buffer {
   pub readonly owner: Serial?,
   pub readonly evidence: List<Confidence>,
   pub readonly held: Held,
-  last_attempt: u8?,
+  pub readonly last_attempt: u8?,
 }
+  claim is_capped(@evidence)
   claim every method { @evidence.size == old @evidence.size }
 
   // A frame never inherits evidence from the buffer's last owner.
@@ -31,7 +32,8 @@ pub fn Buffer.new(rows: u16) -> Buffer {
 }
 
 pub fn Buffer.assign(edit self, serial: Serial) {
-  claim @owner == serial
+  claim @owner == serial and @held == nothing_held and @last_attempt is none
+  claim every c in @evidence { c == 0 }
 
   @evidence.fill(0)
   @owner = serial
@@ -45,12 +47,34 @@ pub fn Buffer.release(edit self) {
   @owner = none
 }
 
-// Adds an installment's confidences. One that the link has duplicated is only counted once.
+// What an installment says of one bit of a codeword, which is 0 if it doesn't have that bit.
+pub spec fn heard_of(bit: Int, codeword_bits: Int, header: Header, heard: [Confidence]) -> Int {
+  start = header.first_row * row_bits
+  heard.get(if bit >= start { bit - start } else { bit + codeword_bits - start }) else 0
+}
+
+// Whether `sum` is just the installment, and whatever this buffer has of the same frame.
+pub spec fn Buffer.adds_up_to(
+  self,
+  header: Header,
+  heard: [Confidence],
+  sum: [Confidence],
+) -> Bool {
+  is_own = @owner == header.serial
+  if is_own and @last_attempt == header.attempt { return sum == @evidence }
+
+  sum.size == @evidence.size and every bit, c in sum {
+    c == combined(if is_own { @evidence[bit] } else { 0 }, heard_of(bit, sum.size, header, heard))
+  }
+}
+
+// Adds an installment's confidences, unless it has the same attempt number as the last one.
 pub fn Buffer.add(edit self, header: Header, heard: [Confidence]) {
   // Every caller has to prove that the installment is of this buffer's own frame.
   proved require @owner == header.serial
   require Int(header.first_row) * row_bits < @evidence.size, heard.size <= @evidence.size
   claim @owner == old @owner
+  claim (old self).adds_up_to(header, heard, @evidence) and @last_attempt == header.attempt
 
   if @last_attempt == header.attempt { return }
   @last_attempt = header.attempt

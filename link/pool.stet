@@ -31,6 +31,7 @@ pub fn Pool.new(capacity: Capacity, codeword_rows: u16) -> Pool {
 pub fn Pool.add(edit self, header: Header, heard: [Confidence]) -> Size {
   claim result < @buffers.size and @buffers[result].owner == header.serial
   claim (old @buffers)[result].owner is none or (old @buffers)[result].owner == header.serial
+  claim (old @buffers)[result].adds_up_to(header, heard, @buffers[result].evidence)
   claim every i in 0..@buffers.size { i == result or identical(@buffers[i], (old @buffers)[i]) }
   claim never allocates
 
