@@ -14,6 +14,36 @@ pub type Capacity = Size where it >= 1
 pub type Pool { pub readonly buffers: List<Buffer> } where buffers.size >= 2
   claim every method { @is_same_size_as(old self) }
 
+  // A frame's evidence is never split between two buffers.
+  claim every i, a in @buffers {
+    every j, b in @buffers { i == j or a.owner is none or a.owner != b.owner }
+  }
+
+pub spec fn Pool.has_free_buffer(self) -> Bool {
+  any buffer in @buffers { buffer.owner is none }
+}
+
+pub spec fn Pool.holds(self, serial: Serial) -> Bool {
+  any buffer in @buffers { buffer.owner == serial }
+}
+
+// Whether every buffer but one holds a frame that's older than this one.
+pub spec fn Pool.is_full_of_older_frames_than(self, serial: Serial) -> Bool {
+  any spare in 0..@buffers.size {
+    @buffers[spare].owner is none and every i, buffer in @buffers {
+      i == spare or (buffer.owner is some(rival) and rival < serial)
+    }
+  }
+}
+
+// Whether `sum` is just the installment, and all that the pool has of the same frame.
+pub spec fn Pool.adds_up_to(self, header: Header, heard: [Confidence], sum: [Confidence]) -> Bool {
+  any buffer in @buffers {
+    (buffer.owner == header.serial or not @holds(header.serial))
+      and buffer.adds_up_to(header, heard, sum)
+  }
+}
+
 // Whether two pools have the same number of buffers, of the same sizes.
 pub spec fn Pool.is_same_size_as(self, other: Pool) -> Bool {
   @buffers.size == other.buffers.size
@@ -22,6 +52,7 @@ pub spec fn Pool.is_same_size_as(self, other: Pool) -> Bool {
 
 pub fn Pool.new(capacity: Capacity, codeword_rows: u16) -> Pool {
   claim result.buffers.size == capacity + 1
+  claim result.has_free_buffer() and every buffer in result.buffers { buffer.owner is none }
 
   Pool { buffers: List.filled(capacity + 1, Buffer.new(codeword_rows)) }
 }
@@ -29,9 +60,10 @@ pub fn Pool.new(capacity: Capacity, codeword_rows: u16) -> Pool {
 // Adds an installment to its frame's buffer, or to a free one, and returns that buffer's position.
 // The caller then has to `release` the frame or `ration` the pool.
 pub fn Pool.add(edit self, header: Header, heard: [Confidence]) -> Size {
+  proved require @has_free_buffer()
   claim result < @buffers.size and @buffers[result].owner == header.serial
   claim (old @buffers)[result].owner is none or (old @buffers)[result].owner == header.serial
-  claim (old @buffers)[result].adds_up_to(header, heard, @buffers[result].evidence)
+  claim (old self).adds_up_to(header, heard, @buffers[result].evidence)
   claim every i in 0..@buffers.size { i == result or identical(@buffers[i], (old @buffers)[i]) }
   claim never allocates
 
@@ -43,12 +75,17 @@ pub fn Pool.add(edit self, header: Header, heard: [Confidence]) -> Size {
 }
 
 pub fn Pool.release(edit self, serial: Serial) {
+  claim every i, before in old @buffers {
+    if before.owner == serial { @buffers[i].owner is none } else { identical(@buffers[i], before) }
+  }
+
   if @find(serial) is some(at) { @buffers[at].release() }
 }
 
 // If no buffer is free, frees the newest frame's.
 pub fn Pool.ration(edit self) {
-  claim @buffers.any(buffer => buffer.owner is none)
+  claim @has_free_buffer()
+  claim every i, buffer in @buffers { buffer.owner is none or identical(buffer, (old @buffers)[i]) }
 
   // A frame only loses its evidence if every buffer is in use, and none by a newer frame.
   claim every i, before in old @buffers {

@@ -26,6 +26,12 @@ pub type Receiver {
 
   claim every pub method { @pool.is_same_size_as(old @pool) }
 
+  // Any installment can be tried, and a frame that's been delivered never ties up a buffer.
+  claim @pool.has_free_buffer()
+  claim every buffer in @pool.buffers {
+    if buffer.owner is some(serial) { not @ledger.has(serial) }
+  }
+
 pub data Frame { serial: Serial, payload: List<u8> }
 
 // Always send the report back. There's a frame if this installment completed one.
@@ -68,6 +74,8 @@ pub fn Receiver.buffers_in_use(self) -> Size { @pool.in_use() }
 // Takes an installment's header, and a confidence for each of its bits. Installments may be lost,
 // duplicated, delayed or reordered. If one is rejected, carry on as if it had been lost.
 pub fn Receiver.receive(edit self, message: [u8], heard: [Confidence]) -> Reception fails Rejected {
+  spec incoming = (old self).header_in(message)
+
   // A frame is delivered only once, and is only recorded as delivered when it's handed over.
   claim if succeeds and result.frame is some(frame) { not (old self).has_delivered(frame.serial) }
   claim if succeeds {
@@ -82,9 +90,41 @@ pub fn Receiver.receive(edit self, message: [u8], heard: [Confidence]) -> Recept
       and passes_checksum(@id_of(frame.serial), @decoder.guess, frame.payload.size)
   }
 
+  // What's decoded, and what's kept, is this installment added to its own frame's evidence.
+  claim before Decoder.decode(_, id, evidence) {
+    incoming is some(its)
+      and id.serial == its.serial
+      and (old @pool).adds_up_to(its, heard, evidence)
+  }
+
+  claim every i, buffer in @pool.buffers {
+    if buffer.owner is some(serial) {
+      if incoming is some(its) and its.serial == serial and succeeds and not heard.is_empty() {
+        (old @pool).adds_up_to(its, heard, buffer.evidence)
+      } else {
+        identical(buffer, (old @pool).buffers[i])
+      }
+    }
+  }
+
+  // Every installment of an undelivered frame is tried, and a frame that decodes is handed over.
+  claim if succeeds and not heard.is_empty() and incoming is some(its) {
+    (old self).has_delivered(its.serial)
+      or any Decoder.decode(_, _, _) returned found { (found is none) == (result.frame is none) }
+  }
+
+  // An undecoded frame only goes without a buffer if all but the spare one hold older frames.
+  claim every serial: Serial {
+    had_evidence = (old @pool).holds(serial)
+      or (succeeds and not heard.is_empty() and incoming?.serial == serial)
+    if had_evidence and not @has_delivered(serial) {
+      @pool.holds(serial) or @pool.is_full_of_older_frames_than(serial)
+    }
+  }
+
   claim if fails { identical(self, old self) }
 
-  header = read_header(@settings, message, @newest) else fail :bad_header
+  header = @header_in(message) else fail :bad_header
   if header.first_row >= @codeword_rows or header.rows > @codeword_rows { fail :bad_header }
   if heard.size != Int(header.rows) * row_bits { fail :wrong_size }
 
@@ -95,8 +135,9 @@ pub fn Receiver.receive(edit self, message: [u8], heard: [Confidence]) -> Recept
   @newest = max(@newest, serial)
   if header.rows == 0 { return @reply(header, :needs_more(@pool.held(serial))) }
 
+  id = @id_of(serial)
   at = @pool.add(header, heard)
-  found = @decoder.decode(@id_of(serial), @pool.buffers[at].evidence) else {
+  found = @decoder.decode(id, @pool.buffers[at].evidence) else {
     @pool.ration()
     held = @pool.held(serial)
     return @reply(header, if held.rows == 0 { :no_room } else { :needs_more(held) })
@@ -107,6 +148,8 @@ pub fn Receiver.receive(edit self, message: [u8], heard: [Confidence]) -> Recept
   frame = Frame { serial, payload: @decoder.guess[..found.size] }
   Reception { ..@reply(header, :decoded(found.rounds)), frame }
 }
+
+fn Receiver.header_in(self, message: [u8]) -> Header? { read_header(@settings, message, @newest) }
 
 fn Receiver.id_of(self, serial: Serial) -> FrameId {
   FrameId { session: @settings.session, serial }
