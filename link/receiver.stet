@@ -6,7 +6,7 @@ import ../coding/decoder { Decoder }
 import ./ledger { Ledger }
 import ./pool { Capacity, Pool }
 import ./settings { Settings }
-import ./wire { Header, Message, Outcome, Report, read_header, write_report }
+import ./wire { Header, Message, Outcome, Report, read_header, read_report, write_report }
 
 pub type Receiver {
   settings: Settings,
@@ -89,6 +89,17 @@ pub fn Receiver.receive(edit self, message: [u8], heard: [Confidence]) -> Recept
     @decoder.guess.starts_with(frame.payload)
       and passes_checksum(@id_of(frame.serial), @decoder.guess, frame.payload.size)
   }
+
+  // The report is on this installment, and says that its frame was delivered just if it has been.
+  claim if succeeds {
+    incoming is some(its)
+      and read_report(@settings, result.report, its.serial) is some(report)
+      and (report.serial, report.attempt) == (its.serial, its.attempt)
+      and (report.outcome is :decoded(_) | :delivered_earlier) == @has_delivered(its.serial)
+      and (report.outcome is :decoded(_)) == (result.frame is not none)
+  }
+
+  claim if succeeds and result.frame is some(frame) { incoming?.serial == frame.serial }
 
   // What's decoded, and what's kept, is this installment added to its own frame's evidence.
   claim before Decoder.decode(_, id, evidence) {
