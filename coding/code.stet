@@ -29,6 +29,11 @@ pub data Step {
 
 pub type Code { pub readonly data_rows: DataRows, pub readonly steps: List<Step> }
   where steps.size == data_rows * passes
+  // Each step has a parity row of its own.
+  claim every step in @steps {
+    step.source < @data_rows <= step.place < @data_rows * (passes + 1)
+  }
+  claim @steps.all_distinct(step => step.place)
 
 // Both ends of a link build the same code from its size, so any change here changes the format.
 pub fn Code.new(data_rows: DataRows) -> Code {
@@ -37,12 +42,27 @@ pub fn Code.new(data_rows: DataRows) -> Code {
   var rng = random.new(data_rows), steps = List<Step>()
   ranks = sending_ranks(data_rows)
   for pass in 0..passes {
+    invariant steps.size == pass * data_rows
+    invariant every step in steps {
+      step.source < data_rows <= step.place < data_rows * (passes + 1)
+        and (step.place - data_rows) % passes < pass
+    }
+
+    invariant steps.all_distinct(step => step.place)
+
     // The last pass takes the rows as they are, so the decoder ends each round with them in place.
     is_last = pass == passes - 1
     var sources = List.filled_by(data_rows, row => u16(row))
     if not is_last { rng.shuffle(edit sources) }
 
+    spec earlier = steps
     for at, source in sources {
+      invariant steps.size == earlier.size + at and earlier.is_prefix_of(steps)
+      invariant every i in earlier.size..steps.size {
+        steps[i].source == sources[i - earlier.size]
+          and steps[i].place == data_rows + ranks[i - earlier.size] * passes + pass
+      }
+
       steps.push(Step {
         source,
         rotation: if is_last { 0 } else { u8(rng.below(row_bits)) },
@@ -57,9 +77,19 @@ pub fn Code.new(data_rows: DataRows) -> Code {
 // For each step of a pass, returns how many of the others have their parity sent before it. The
 // last step goes first, and each later one halves a gap, so what's been sent is always spread out.
 fn sending_ranks(count: DataRows) -> List<Int> {
+  claim result.size == count and result.all_distinct(rank => rank)
+  claim every rank in result { 0 <= rank < count }
+
   var ranks = List<Int?>.filled(count, none), next_rank = 0
   width = (count - 1).bit_width()
   for turn in 0..(1 << width) {
+    invariant next_rank == ranks.count(rank => rank is not none)
+    invariant every i, given in ranks {
+      if given is some(rank) {
+        0 <= rank < next_rank and every j in 0..i { ranks[j] != rank }
+      }
+    }
+
     fraction = Int(u16(turn).reverse_bits())
     at = count - 1 - ((fraction * count) >> 16)
     if ranks[at] is none {
@@ -74,13 +104,38 @@ fn sending_ranks(count: DataRows) -> List<Int> {
 // The number of rows in a whole codeword.
 pub fn Code.rows(self) -> Int { @data_rows * (passes + 1) }
 
+// The accumulator's value after some steps.
+pub spec fn accumulated(steps: [Step], block: [u8], count: Int) -> u64 {
+  step = steps.get(count - 1) else return 0
+  accumulated(steps, block, count - 1) ^ row_of(block, step.source).rotate_right(step.rotation)
+}
+
+pub spec fn row_of(bytes: [u8], row: Int) -> u64 {
+  if 0 <= row * row_bytes <= bytes.size - row_bytes { bytes.load_le64(row * row_bytes) } else { 0 }
+}
+
+// Whether the codeword starts with the block, and has each step's parity in that step's place.
+pub spec fn Code.is_codeword_of(self, block: [u8], codeword: [u8]) -> Bool {
+  codeword.size == @rows() * row_bytes
+    and block.is_prefix_of(codeword)
+    and every at, step in @steps {
+      row_of(codeword, step.place) == accumulated(@steps, block, at + 1)
+    }
+}
+
 // Writes the codeword of a block. Bit i of the codeword is bit i % 8 of its byte i / 8.
 pub fn Code.encode(self, block: [u8], edit codeword: [u8]) {
   require block.size == @data_rows * row_bytes, codeword.size == @rows() * row_bytes
+  claim @is_codeword_of(block, codeword)
 
   codeword[..block.size].copy_from(block)
   var parity: u64 = 0
-  for step in @steps {
+  for at, step in @steps {
+    invariant parity == accumulated(@steps, block, at) and block.is_prefix_of(codeword)
+    invariant every i in 0..at {
+      row_of(codeword, @steps[i].place) == accumulated(@steps, block, i + 1)
+    }
+
     parity ^= block.load_le64(Int(step.source) * row_bytes).rotate_right(step.rotation)
     codeword.store_le64(Int(step.place) * row_bytes, parity)
   }
