@@ -24,6 +24,7 @@ fn checksum(id: FrameId, padded: [u8], size: u16) -> u64 {
 
 pub fn seal(id: FrameId, payload: [u8], edit block: [u8]) {
   require payload.size <= 65_535, payload.size + row_bytes <= block.size
+  claim block.starts_with(payload) and passes_checksum(id, block, payload.size)
 
   end = block.size - row_bytes
   size = u16(payload.size)
@@ -44,6 +45,9 @@ pub spec fn passes_checksum(id: FrameId, block: [u8], size: Int) -> Bool {
 pub fn payload_size(id: FrameId, block: [u8]) -> Size? {
   require block.size >= row_bytes
   claim if result is some(size) { passes_checksum(id, block, size) }
+  claim every size: Size {
+    if passes_checksum(id, block, size) { result == size }
+  }
 
   end = block.size - row_bytes
   trailer = block.load_le64(end)

@@ -5,13 +5,13 @@
 import ../coding/code { Code, row_bytes }
 
 pub type Outgoing {
-  block: List<u8>,
+  pub readonly block: List<u8>,
   // This counts repeats too, so it can pass the size of the codeword.
   pub readonly rows_sent: Size,
 }
 
 pub fn Outgoing.new(take block: List<u8>) -> Outgoing {
-  claim result.rows_sent == 0
+  claim result.rows_sent == 0 and result.block == old block
 
   Outgoing { block, rows_sent: 0 }
 }
@@ -34,6 +34,7 @@ pub data Rows { first_row: Size, bits: List<u8> }
 pub fn Outgoing.next_rows(edit self, code: Code, count: Size, edit codeword: [u8]) -> Rows {
   require count <= code.rows(), codeword.size == code.rows() * row_bytes
   claim @rows_sent == old @rows_sent + count
+  claim @block == old @block and code.is_codeword_of(@block, codeword)
   claim result.first_row == row_after(old @rows_sent, code.rows())
   claim result.bits == (codeword + codeword)[result.first_row * row_bytes..][..count * row_bytes]
 

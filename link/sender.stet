@@ -1,11 +1,11 @@
 // The sending end of a link. It has no clock of its own: `now` is the time since any fixed moment.
-import ../coding/block { FrameId, Serial, rows_for, seal }
+import ../coding/block { FrameId, Serial, passes_checksum, rows_for, seal }
 import ../coding/code { Code, row_bytes }
 import ./buffer { nothing_held }
-import ./outgoing { Outgoing }
+import ./outgoing { Outgoing, row_after }
 import ./pace { Pace }
 import ./settings { Settings }
-import ./wire { Header, Held, Message, Outcome, read_report, write_header }
+import ./wire { Header, Held, Message, Outcome, read_header, read_report, write_header }
 
 pub type Sender {
   settings: Settings,
@@ -24,10 +24,26 @@ pub type Sender {
   waiting: Size,
   max_waiting: Size,
 }
+  claim every method { @settings == old @settings and identical(@code, old @code) }
+
   // Only a report can make the sender forget a frame.
   claim every pub method except [hear_report] {
     every serial: Serial {
       if (old self).is_pending(serial) { @is_pending(serial) }
+    }
+  }
+
+  // A serial is only used once, so a frame never starts its codeword afresh.
+  claim every serial, _ in @frames { serial < @next_serial }
+  claim every pub method except [send] {
+    @next_serial == old @next_serial
+      and every serial, _ in @frames { (old self).is_pending(serial) }
+  }
+
+  // Only handing out an installment moves a frame along its codeword.
+  claim every pub method except [next_installment] {
+    every serial, frame in @frames {
+      if (old @frames).get(serial) is some(before) { identical(frame.outgoing, before.outgoing) }
     }
   }
 
@@ -107,6 +123,13 @@ pub fn Sender.send(edit self, payload: [u8]) -> Serial fails Refused {
   claim fails == (payload.size > @settings.max_payload or not (old self).has_room())
   claim if succeeds { @is_pending(result) } else { identical(self, old self) }
   claim if succeeds { result == old @next_serial and @next_serial == result + 1 }
+  claim if succeeds {
+    outgoing = @frames[result].outgoing
+    id = FrameId { session: @settings.session, serial: result }
+    outgoing.rows_sent == 0
+      and outgoing.block.starts_with(payload)
+      and passes_checksum(id, outgoing.block, payload.size)
+  }
 
   if payload.size > @settings.max_payload { fail :too_large }
   if not @has_room() { fail :window_full }
@@ -122,6 +145,26 @@ pub fn Sender.send(edit self, payload: [u8]) -> Serial fails Refused {
 
 // Returns what to transmit now, oldest frame first. Call it whenever the modem is free.
 pub fn Sender.next_installment(edit self, now: Duration) -> Installment? {
+  // The bits are the rows of the frame's codeword that come after its last installment, and the
+  // header names those rows. So `no_early_repeats` applies to all that's handed out.
+  claim if result is some(sent) {
+    (old @frames).get(sent.serial)?.outgoing is some(before)
+      and read_header(@settings, sent.header, sent.serial) is some(named)
+      and named.serial == sent.serial
+      and named.first_row == row_after(before.rows_sent, @code.rows())
+      and @code.is_codeword_of(before.block, @codeword)
+      and sent.bits
+        == (@codeword + @codeword)[named.first_row * row_bytes..][..named.rows * row_bytes]
+  }
+
+  // A frame moves on by just what's handed out, so no row is skipped.
+  claim every serial, before in old @frames {
+    bytes = if result is some(sent) and sent.serial == serial { sent.bits.size } else { 0 }
+    @frames.get(serial)?.outgoing is some(after)
+      and after.block == before.outgoing.block
+      and (after.rows_sent - before.outgoing.rows_sent) * row_bytes == bytes
+  }
+
   @expire_timers(now)
   while @waiting < @max_waiting and @ready.pop(is_older) is some(serial) {
     decreases @ready.size
@@ -163,6 +206,10 @@ pub fn Sender.next_installment(edit self, now: Duration) -> Installment? {
 pub fn Sender.next_deadline(self) -> Duration? { @timers.first()?.deadline }
 
 fn Sender.expire_timers(edit self, now: Duration) {
+  claim every serial: Serial {
+    identical(@frames.get(serial)?.outgoing, (old @frames).get(serial)?.outgoing)
+  }
+
   while @timers.first() is some(timer) and timer.deadline <= now {
     decreases @timers.size
 
