@@ -46,6 +46,19 @@ pub type Sender {
       if (old @frames).get(serial) is some(before) { identical(frame.outgoing, before.outgoing) }
     }
   }
+  claim every _, frame in @frames { (frame.stage is :unsent) == (frame.outgoing.rows_sent == 0) }
+
+  // No frame is stranded. Each has either a timer or a place in the queue, and the queue is only
+  // held back while some frame has a timer.
+  claim every serial, frame in @frames {
+    if frame.stage is :waiting_until(deadline) {
+      @timers.items().has(Timer { serial, deadline })
+    } else {
+      @ready.items().has(serial)
+    }
+  }
+  claim @waiting == @frames.values().count(frame => frame.stage is :waiting_until(_))
+  claim @max_waiting >= 1
 
 type Pending {
   outgoing: Outgoing,
@@ -165,6 +178,19 @@ pub fn Sender.next_installment(edit self, now: Duration) -> Installment? {
       and (after.rows_sent - before.outgoing.rows_sent) * row_bytes == bytes
   }
 
+  // A follow-up never has the attempt number of the installment before it, or the receiver would
+  // drop it as a duplicate.
+  claim if result is some(sent)
+      and read_header(@settings, sent.header, sent.serial) is some(named) {
+    before = (old @frames)[sent.serial]
+    is_follow_up = before.outgoing.rows_sent > 0 and not sent.bits.is_empty()
+    named.attempt == (if is_follow_up { (before.attempt + 1) % 256 } else { before.attempt })
+      and @frames[sent.serial].attempt == named.attempt
+  }
+
+  // While any frame is pending, there's either something to send or a time to ask again.
+  claim if result is none and not @is_idle() { @next_deadline() is some(due) and due > now }
+
   @expire_timers(now)
   while @waiting < @max_waiting and @ready.pop(is_older) is some(serial) {
     decreases @ready.size
@@ -206,8 +232,10 @@ pub fn Sender.next_installment(edit self, now: Duration) -> Installment? {
 pub fn Sender.next_deadline(self) -> Duration? { @timers.first()?.deadline }
 
 fn Sender.expire_timers(edit self, now: Duration) {
+  claim if @next_deadline() is some(due) { due > now }
   claim every serial: Serial {
     identical(@frames.get(serial)?.outgoing, (old @frames).get(serial)?.outgoing)
+      and @frames.get(serial)?.attempt == (old @frames).get(serial)?.attempt
   }
 
   while @timers.first() is some(timer) and timer.deadline <= now {
@@ -234,6 +262,10 @@ pub fn Sender.hear_report(edit self, message: [u8]) fails BadReport {
         and report.serial == serial
         and report.outcome is :decoded(_) | :delivered_earlier
     }
+  }
+
+  claim if succeeds and read_report(@settings, message, @next_serial) is some(report) {
+    if report.outcome is :decoded(_) | :delivered_earlier { not @is_pending(report.serial) }
   }
 
   claim if fails { identical(self, old self) }
@@ -263,7 +295,7 @@ pub fn Sender.hear_report(edit self, message: [u8]) fails BadReport {
 
   if was_waiting {
     @waiting -= 1
-    if @is_pending(report.serial) { @ready.push(report.serial, is_older) }
+    if @frames.has(report.serial) { @ready.push(report.serial, is_older) }
   }
 }
 
