@@ -35,6 +35,18 @@ pub type Code { pub readonly data_rows: DataRows, pub readonly steps: List<Step>
   }
   claim @steps.all_distinct(step => step.place)
 
+  // Each pass takes in every data row once, and the last one doesn't rotate them.
+  claim every pass in 0..passes {
+    takes_each_row_once(@steps[pass * @data_rows..(pass + 1) * @data_rows])
+  }
+  claim every at in (passes - 1) * @data_rows..@steps.size { @steps[at].rotation == 0 }
+
+pub spec fn takes_each_row_once(pass: [Step]) -> Bool {
+  pass.all_distinct(step => step.source) and every row in 0..pass.size {
+    any step in pass { step.source == row }
+  }
+}
+
 // Both ends of a link build the same code from its size, so any change here changes the format.
 pub fn Code.new(data_rows: DataRows) -> Code {
   claim result.data_rows == data_rows
@@ -49,11 +61,19 @@ pub fn Code.new(data_rows: DataRows) -> Code {
     }
 
     invariant steps.all_distinct(step => step.place)
+    invariant every done in 0..pass {
+      takes_each_row_once(steps[done * data_rows..(done + 1) * data_rows])
+    }
+
+    invariant every at in (passes - 1) * data_rows..steps.size { steps[at].rotation == 0 }
 
     // The last pass takes the rows as they are, so the decoder ends each round with them in place.
     is_last = pass == passes - 1
     var sources = List.filled_by(data_rows, row => u16(row))
+    spec in_order = sources
     if not is_last { rng.shuffle(edit sources) }
+    proof permutation_distinct(sources, in_order, row => row)
+    prove every row in 0..data_rows { in_order[row] == row and sources.has(in_order[row]) }
 
     spec earlier = steps
     for at, source in sources {
@@ -61,6 +81,7 @@ pub fn Code.new(data_rows: DataRows) -> Code {
       invariant every i in earlier.size..steps.size {
         steps[i].source == sources[i - earlier.size]
           and steps[i].place == data_rows + ranks[i - earlier.size] * passes + pass
+          and (steps[i].rotation == 0 or not is_last)
       }
 
       steps.push(Step {
@@ -69,6 +90,9 @@ pub fn Code.new(data_rows: DataRows) -> Code {
         place: u16(data_rows + ranks[at] * passes + pass),
       })
     }
+
+    prove every at, source in sources { steps[earlier.size..][at].source == source }
+    prove takes_each_row_once(steps[earlier.size..])
   }
 
   Code { data_rows, steps }
