@@ -3,7 +3,7 @@
 pub module
 
 import random
-import ./coding/confidence { Confidence, confidence_of }
+import ./coding/confidence { Confidence, confidence_of, is_capped }
 
 pub type Channel { rng: random.Rng }
 
@@ -13,6 +13,8 @@ pub fn Channel.new(seed: Int) -> Channel { Channel { rng: random.new(seed) } }
 // Sends the bits, the lowest of each byte first, and returns a demodulator's confidence in each.
 // `snr_db` is the ratio of a symbol's energy to the noise density (Es/N0), in decibels.
 pub fn Channel.carry(edit self, bits: [u8], snr_db: F64) -> List<Confidence> {
+  claim is_capped(result)
+
   // The log-likelihood ratio of a noisy symbol is itself Gaussian, with a variance of twice its
   // mean.
   mean = 4.0 * F64(10).pow(snr_db / 10.0)
