@@ -57,10 +57,10 @@ test "nothing is found with too little evidence, or under another frame's name" 
 
 fn plain_xor(a: Int, b: Int) -> Int { a.sign() * b.sign() * min(a.abs(), b.abs()) }
 
-// Returns the belief in each data bit after some rounds.
-fn plain_beliefs(code: Code, evidence: [Confidence], rounds: Int) -> List<Int> {
+// Returns the belief in each data bit after each round.
+fn plain_beliefs(code: Code, evidence: [Confidence], rounds: Int) -> List<List<Int>> {
   rows = code.data_rows
-  var beliefs = evidence[..rows * 64].map(c => Int(c))
+  var beliefs = evidence[..rows * 64].map(c => Int(c)), history = List<List<Int>>()
 
   // These have an item for each link of each chain. Link t comes just before step t.
   var forward = List.filled(64, List.filled(4 * rows + 1, 1_000_000))
@@ -85,17 +85,29 @@ fn plain_beliefs(code: Code, evidence: [Confidence], rounds: Int) -> List<Int> {
         beliefs[bits[t]] += advice[lane][t]
       }
     }
+
+    if turn % 4 == 3 { history.push(beliefs) }
   }
 
-  beliefs
+  history
 }
 
+// Compares them after each of the rounds that a decode may take.
 fn expect_agreement(code: Code, evidence: [Confidence]) {
+  // Another frame goes first, and mustn't leave anything behind.
   var decoder = Decoder.new(code)
+  _ = decoder.decode(FrameId { ..id, serial: 10 }, hear(code, "earlier", code.rows(), 20.0, 1))
+
   decoder.start(evidence)
-  for _ in 0..3 { decoder.run_round(evidence) }
-  expect decoder.beliefs.flat_map(row => row[..64].map(c => Int(c)))
-    == plain_beliefs(code, evidence, 3)
+  for expected in plain_beliefs(code, evidence, max_rounds) {
+    decoder.run_round(evidence)
+    expect decoder.beliefs.flat_map(row => row[..64].map(c => Int(c))) == expected
+
+    write_guess(decoder.beliefs, edit decoder.guess)
+    for at, belief in expected {
+      expect ((decoder.guess[at / 8] >> (at % 8)) & 1 == 1) == (belief < 0)
+    }
+  }
 }
 
 test "the decoder agrees with the plain one on a noisy frame" (rows: FewRows, seed: u8) {
@@ -118,4 +130,10 @@ test "it also agrees on the strongest evidence, true or not, so no sum wraps" (
   }
 
   expect_agreement(code, evidence)
+}
+
+test "it also agrees on evidence that never settles on a codeword" (rows: FewRows, seed: u8) {
+  var rng = random.new(seed)
+  code = Code.new(rows)
+  expect_agreement(code, List.filled_by(code.rows() * 64, _ => i8(rng.between(-31, 31))))
 }
