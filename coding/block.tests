@@ -47,3 +47,17 @@ test "a session can't be traded for a serial" {
   block = sealed(FrameId { session: 0, serial: 1 }, "")
   expect payload_size(FrameId { session: 1, serial: 0 }, block) is none
 }
+
+// The checksum here was worked out by another implementation of CRC-64/XZ.
+test "the format hasn't changed" {
+  block = sealed(FrameId { session: 1, serial: 2 }, "tea")
+  expect block.starts_with("tea") and block[3..24].all(byte => byte == 0)
+  expect block.size == 32 and block.load_le64(24) == 0xa6c1_2fd9_2f38_0003
+}
+
+test "a size that doesn't fit the block is refused, even with the right checksum" {
+  id = FrameId { session: 1, serial: 2 }
+  var block = [u8(0); 16]
+  block.store_le64(8, (checksum(id, block[..8], 9) << 16) | 9)
+  expect payload_size(id, block) is none
+}

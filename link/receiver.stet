@@ -66,6 +66,8 @@ pub fn Receiver.new(settings: Settings, buffers: Capacity) -> Receiver {
   }
 }
 
+pub spec fn Receiver.is_for(self, settings: Settings) -> Bool { @settings == settings }
+
 pub fn Receiver.has_delivered(self, serial: Serial) -> Bool { @ledger.has(serial) }
 
 // How many frames have evidence in the pool.

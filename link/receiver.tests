@@ -11,13 +11,17 @@ const clear_db = 20.0
 
 data Answer { outcome: Outcome, payload: Text? }
 
-// Plays the sender's part for one installment of the frame whose payload is "frame {serial}".
-fn Receiver.hear(edit self, serial: Serial, first_row: u16, rows: u16, snr_db: F64) -> Answer {
+// What's heard of one installment of the frame whose payload is "frame {serial}".
+fn noisy_rows(serial: Serial, first_row: u16, rows: u16, snr_db: F64) -> List<Confidence> {
   var block = [u8(0); 5 * 8], codeword = [u8(0); 25 * 8], channel = Channel.new(serial + first_row)
   seal(FrameId { session: 3, serial }, "frame {serial}", edit block)
   Code.new(5).encode(block, edit codeword)
-  heard = channel.carry(codeword[Int(first_row) * 8..Int(first_row + rows) * 8], snr_db)
+  channel.carry(codeword[Int(first_row) * 8..Int(first_row + rows) * 8], snr_db)
+}
 
+// Plays the sender's part for that installment.
+fn Receiver.hear(edit self, serial: Serial, first_row: u16, rows: u16, snr_db: F64) -> Answer {
+  heard = noisy_rows(serial, first_row, rows, snr_db)
   header = Header { serial, attempt: u8(first_row), first_row, rows }
   reception = @receive(write_header(link, header), heard)
   report = read_report(link, reception.report, serial) else panic("the report doesn't read back")
@@ -71,9 +75,36 @@ test "an installment that makes no sense is rejected" {
   ) fails :bad_header
   expect receiver.receive(write_header(link, Header { ..header, rows: 26 }), row) fails :bad_header
   expect receiver.receive(write_header(link, header), row[1..]) fails :wrong_size
+  expect receiver.receive(write_header(link, header), [i8(9); 65]) fails :wrong_size
   expect receiver.receive(
     write_header(link, Header { ..header, serial: 8 }),
     row,
   ) fails :outside_window
   expect receiver.buffers_in_use() == 0
+}
+
+// The sender learns from these.
+test "a report gives the rounds that its frame took, even when that's many" {
+  var receiver = Receiver.new(link, 8), decoder = Decoder.new(Code.new(5)), most_rounds = 0
+  for serial in 0..8 {
+    heard = noisy_rows(serial, 0, 25, -6.5)
+    found = decoder.decode(FrameId { session: 3, serial }, heard) else continue
+    expect receiver.hear(serial, 0, 25, -6.5).outcome == :decoded(found.rounds)
+    most_rounds = max(most_rounds, found.rounds)
+  }
+
+  expect most_rounds == 8
+}
+
+test "a straggler doesn't put the next window's frames out of reach" {
+  wide = Settings { ..link, window: 32_767 }
+  var receiver = Receiver.new(wide, 1)
+  for serial in [32_766, 0] {
+    _ = receiver.receive(
+      write_header(wide, Header { serial, attempt: 0, first_row: 0, rows: 0 }),
+      [],
+    )
+  }
+
+  expect receiver.newest == 32_766
 }

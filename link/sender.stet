@@ -118,6 +118,13 @@ pub fn Sender.new(settings: Settings, timeout: Timeout) -> Sender {
   }
 }
 
+pub spec fn Sender.is_for(self, settings: Settings) -> Bool {
+  @settings == settings and @code.data_rows == rows_for(settings.max_payload)
+}
+
+// Whether `send` has ever returned this serial.
+pub spec fn Sender.has_accepted(self, serial: Serial) -> Bool { serial < @next_serial }
+
 // Whether the frame has been accepted, and hasn't yet been reported as delivered.
 pub fn Sender.is_pending(self, serial: Serial) -> Bool { @frames.has(serial) }
 
