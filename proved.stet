@@ -4,7 +4,7 @@
 // be called in any order, so any message can be lost, duplicated, delayed or overtaken, and an
 // installment can arrive with any confidences at all.
 import ./harq { Capacity, Confidence, Message, Receiver, Sender, Serial, Settings, Timeout }
-import ./link/wire { read_report }
+import ./link/wire { read_header, read_report }
 
 pub type Link {
   settings: Settings,
@@ -26,6 +26,14 @@ pub type Link {
   // The rest are what those rely on.
   claim @sender.is_for(@settings) and @receiver.is_for(@settings)
   claim every serial: Serial { @receiver.has_delivered(serial) == @handed_over.has(serial) }
+  claim @receiver.newest_heard() == 0 or @sender.has_accepted(@receiver.newest_heard())
+  claim every message in @headers {
+    every near: Serial {
+      if read_header(@settings, message, near) is some(header) {
+        @sender.has_accepted(header.serial)
+      }
+    }
+  }
   claim every message in @reports {
     every near: Serial {
       if read_report(@settings, message, near) is some(report)
@@ -58,4 +66,34 @@ pub fn Link.land_installment(edit self, pick: Size, heard: [Confidence]) {
 
 pub fn Link.land_report(edit self, pick: Size) {
   if @reports.get(pick) is some(report) { @sender.hear_report(report) }
+}
+
+// Whatever has gone before, the two ends are never out of step. The receiver accepts the sender's
+// next installment, and the sender accepts the report, and forgets the frame just if it's
+// delivered.
+pub fn Link.can_make_round_trip(self, now: Duration, heard: [Confidence]) -> Bool {
+  claim succeeds and result
+
+  var sender = copy @sender, receiver = copy @receiver
+  sent = sender.next_installment(now) else return true
+  if heard.size != sent.bits.size * 8 { return true }
+
+  spec earlier = sent.serial - @settings.window
+  prove if earlier >= 0 {
+    not @sender.is_pending(earlier) and receiver.has_delivered(earlier)
+  }
+
+  prove (sent.serial - receiver.newest_heard()).abs() <= @settings.window
+  prove read_header(@settings, sent.header, receiver.newest_heard())
+    == read_header(@settings, sent.header, sent.serial)
+  reception = receiver.receive(sent.header, heard)
+  prove every near: Serial {
+    if (near - sent.serial).abs() <= @settings.window {
+      read_report(@settings, reception.report, near)
+        == read_report(@settings, reception.report, sent.serial)
+    }
+  }
+
+  sender.hear_report(reception.report)
+  sender.is_pending(sent.serial) != receiver.has_delivered(sent.serial)
 }

@@ -6,6 +6,10 @@ import ../coding/block { Serial }
 import ./settings { Window }
 
 pub type Ledger { counts: List<Int> } where counts.size >= 1
+  claim every count in @counts { count >= 0 }
+  claim every method { @counts.size == old @counts.size }
+
+pub spec fn Ledger.window(self) -> Int { @counts.size }
 
 pub fn Ledger.new(window: Window) -> Ledger {
   claim every serial: Serial { not result.has(serial) }
@@ -20,6 +24,7 @@ pub fn Ledger.has(self, serial: Serial) -> Bool {
 // Whether the frame is undelivered, and is one that the sender could have started.
 pub fn Ledger.awaits(self, serial: Serial) -> Bool {
   claim if result { not @has(serial) }
+  claim result == (not @has(serial) and (serial < @window() or @has(serial - @window())))
 
   serial / @counts.size == @counts[serial % @counts.size]
 }

@@ -1,6 +1,6 @@
 // The receiving end of a link.
 import ../coding/block { FrameId, Serial, passes_checksum, rows_for }
-import ../coding/code { Code, row_bits }
+import ../coding/code { Code, passes, row_bits }
 import ../coding/confidence { Confidence }
 import ../coding/decoder { Decoder }
 import ./ledger { Ledger }
@@ -24,6 +24,9 @@ pub type Receiver {
     }
   }
 
+  claim every serial: Serial {
+    if @has_delivered(serial) { serial <= @newest }
+  }
   claim every pub method { @pool.is_same_size_as(old @pool) }
 
   // Any installment can be tried, and a frame that's been delivered never ties up a buffer.
@@ -66,7 +69,13 @@ pub fn Receiver.new(settings: Settings, buffers: Capacity) -> Receiver {
   }
 }
 
-pub spec fn Receiver.is_for(self, settings: Settings) -> Bool { @settings == settings }
+pub spec fn Receiver.is_for(self, settings: Settings) -> Bool {
+  @settings == settings
+    and @ledger.window() == settings.window
+    and @codeword_rows == rows_for(settings.max_payload) * (passes + 1)
+}
+
+pub spec fn Receiver.newest_heard(self) -> Serial { @newest }
 
 pub fn Receiver.has_delivered(self, serial: Serial) -> Bool { @ledger.has(serial) }
 
@@ -135,6 +144,16 @@ pub fn Receiver.receive(edit self, message: [u8], heard: [Confidence]) -> Recept
     }
   }
 
+  // Nothing is turned away that fits the codeword and is within the window.
+  claim succeeds
+    == (incoming is some(its)
+      and its.first_row < @codeword_rows
+      and its.rows <= @codeword_rows
+      and heard.size == its.rows * row_bits
+      and ((old self).has_delivered(its.serial)
+        or its.serial < @ledger.window()
+        or (old self).has_delivered(its.serial - @ledger.window())))
+  claim @newest == old @newest or incoming?.serial == @newest
   claim if fails { identical(self, old self) }
 
   header = @header_in(message) else fail :bad_header

@@ -34,7 +34,7 @@ pub type Sender {
   }
 
   // A serial is only used once, so a frame never starts its codeword afresh.
-  claim every serial, _ in @frames { serial < @next_serial }
+  claim every serial, _ in @frames { @next_serial - @settings.window <= serial < @next_serial }
   claim every pub method except [send] {
     @next_serial == old @next_serial
       and every serial, _ in @frames { (old self).is_pending(serial) }
@@ -172,6 +172,8 @@ pub fn Sender.next_installment(edit self, now: Duration) -> Installment? {
       and read_header(@settings, sent.header, sent.serial) is some(named)
       and named.serial == sent.serial
       and named.first_row == row_after(before.rows_sent, @code.rows())
+      and named.rows <= @code.rows()
+      and sent.bits.size == named.rows * row_bytes
       and @code.is_codeword_of(before.block, @codeword)
       and sent.bits
         == (@codeword + @codeword)[named.first_row * row_bytes..][..named.rows * row_bytes]
@@ -194,6 +196,8 @@ pub fn Sender.next_installment(edit self, now: Duration) -> Installment? {
     named.attempt == (if is_follow_up { (before.attempt + 1) % 256 } else { before.attempt })
       and @frames[sent.serial].attempt == named.attempt
   }
+
+  claim if result is some(sent) { @frames[sent.serial].stage == :waiting_until(now + @timeout) }
 
   // While any frame is pending, there's either something to send or a time to ask again.
   claim if result is none and not @is_idle() { @next_deadline() is some(due) and due > now }
@@ -275,6 +279,9 @@ pub fn Sender.hear_report(edit self, message: [u8]) fails BadReport {
     if report.outcome is :decoded(_) | :delivered_earlier { not @is_pending(report.serial) }
   }
 
+  claim succeeds
+    == (read_report(@settings, message, @next_serial) is some(report)
+      and (old @frames).get(report.serial)?.outgoing.rows_sent != 0)
   claim if fails { identical(self, old self) }
 
   report = read_report(@settings, message, @next_serial) else fail BadReport {}
