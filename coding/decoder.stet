@@ -43,7 +43,11 @@ pub type Decoder {
 }
   claim @beliefs.size == @code.data_rows and @trail.size == @code.data_rows
   claim @edges.size == @code.steps.size and @advice.size == @code.steps.size
+  claim @guess.size == @code.data_rows * row_bytes
   claim follows(@code, @edges)
+  claim every method { @codeword_rows() == (old self).codeword_rows() }
+
+pub spec fn Decoder.codeword_rows(self) -> Int { @beliefs.size + @edges.size }
 
 // What's known of a step's data row without this pass, and of the parity row before the step.
 data Trail { data: Row, parity: Row }
@@ -58,6 +62,8 @@ const known_zeros: Row = [127; row_bits]
 const max_strength: i8 = 32
 
 pub fn Decoder.new(code: Code) -> Decoder {
+  claim result.codeword_rows() == code.rows()
+
   var rotations = List.filled(code.data_rows, 0), edges = List<Edge>()
   for at, step in code.steps {
     invariant edges.size == at and follows(code, edges)
@@ -88,6 +94,7 @@ pub fn Decoder.decode(edit self, id: FrameId, evidence: [Confidence]) -> Decoded
   proved require is_capped(evidence)
   claim if result is some(found) { passes_checksum(id, @guess, found.size) }
   claim never allocates
+  claim never panics
 
   @start(evidence)
   for rounds in 0..=max_rounds {
@@ -106,8 +113,13 @@ simd fn Decoder.start(edit self, evidence: [Confidence]) {
   proved require is_capped(evidence)
   claim @is_between_rounds()
 
+  // Nothing is left of the last frame.
+  claim every row, belief in @beliefs { is_just_evidence(belief, evidence, row) }
+  claim (every row in @advice { is_within(row, 0) })
+    and every row in @from_later { is_within(row, 0) }
+
   for row in 0..@beliefs.size {
-    invariant every done in 0..row { is_within(@beliefs[done], max_confidence) }
+    invariant every done in 0..row { is_just_evidence(@beliefs[done], evidence, done) }
 
     @beliefs[row] = doubled(row_at(evidence, row * row_bits))
   }

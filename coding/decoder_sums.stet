@@ -15,6 +15,10 @@ spec fn is_within(confidences: [Confidence], limit: Int) -> Bool {
   every c in confidences { -limit <= c <= limit }
 }
 
+spec fn is_just_evidence(belief: Doubled, evidence: [Confidence], row: Int) -> Bool {
+  every k, c in belief { evidence.get(row * row_bits + k % row_bits) == c }
+}
+
 // The step at which a pass takes in a data row.
 spec fn step_of(code: Code, pass: Int, row: Int) -> Int {
   opaque
@@ -63,7 +67,7 @@ proof fn one_step_on(code: Code, at: Int) {
 // Whether each edge turns its row from where it was left to where its step wants it.
 spec fn follows(code: Code, edges: [Edge]) -> Bool {
   edges.size <= code.steps.size and every at, edge in edges {
-    edge.source == code.steps[at].source
+    (edge.source, edge.place) == (code.steps[at].source, code.steps[at].place)
       and (rotation_before(code, at, edge.source) + edge.turn) % row_bits == code.steps[at].rotation
   }
 }

@@ -28,6 +28,8 @@ pub type Receiver {
     if @has_delivered(serial) { serial <= @newest }
   }
   claim every pub method { @pool.is_same_size_as(old @pool) }
+  claim @decoder.codeword_rows() == @codeword_rows
+  claim every buffer in @pool.buffers { buffer.evidence.size == @codeword_rows * row_bits }
 
   // Any installment can be tried, and a frame that's been delivered never ties up a buffer.
   claim @pool.has_free_buffer()
@@ -155,6 +157,7 @@ pub fn Receiver.receive(edit self, message: [u8], heard: [Confidence]) -> Recept
         or (old self).has_delivered(its.serial - @ledger.window())))
   claim @newest == old @newest or incoming?.serial == @newest
   claim if fails { identical(self, old self) }
+  claim never panics
 
   header = @header_in(message) else fail :bad_header
   if header.first_row >= @codeword_rows or header.rows > @codeword_rows { fail :bad_header }

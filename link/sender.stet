@@ -283,6 +283,7 @@ pub fn Sender.hear_report(edit self, message: [u8]) fails BadReport {
     == (read_report(@settings, message, @next_serial) is some(report)
       and (old @frames).get(report.serial)?.outgoing.rows_sent != 0)
   claim if fails { identical(self, old self) }
+  claim never panics
 
   report = read_report(@settings, message, @next_serial) else fail BadReport {}
   edit frame = @frames.get(report.serial) else return
