@@ -78,22 +78,16 @@ pub fn Link.can_make_round_trip(self, now: Duration, heard: [Confidence]) -> Boo
   sent = sender.next_installment(now) else return true
   if heard.size != sent.bits.size * 8 { return true }
 
+  // The sender only started this frame once the one a window before it had been delivered.
   spec earlier = sent.serial - @settings.window
   prove if earlier >= 0 {
     not @sender.is_pending(earlier) and receiver.has_delivered(earlier)
   }
 
+  // So the frame is near enough to the newest one heard for its header to be read.
   prove (sent.serial - receiver.newest_heard()).abs() <= @settings.window
-  prove read_header(@settings, sent.header, receiver.newest_heard())
-    == read_header(@settings, sent.header, sent.serial)
-  reception = receiver.receive(sent.header, heard)
-  prove every near: Serial {
-    if (near - sent.serial).abs() <= @settings.window {
-      read_report(@settings, reception.report, near)
-        == read_report(@settings, reception.report, sent.serial)
-    }
-  }
 
+  reception = receiver.receive(sent.header, heard)
   sender.hear_report(reception.report)
   sender.is_pending(sent.serial) != receiver.has_delivered(sent.serial)
 }

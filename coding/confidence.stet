@@ -30,10 +30,6 @@ pub simd fn accumulate(edit known: [Confidence], heard: [Confidence]) {
   claim every i, c in known { c == combined((old known)[i], heard[i]) }
 
   for i in 0..known.size {
-    invariant every j, c in known {
-      c == if j < i { combined((old known)[j], heard[j]) } else { (old known)[j] }
-    }
-
     sum = known[i].saturating_add(heard[i].clamp(-max_confidence, max_confidence))
     known[i] = sum.clamp(-max_confidence, max_confidence)
   }

@@ -66,11 +66,8 @@ pub fn Decoder.new(code: Code) -> Decoder {
 
   var rotations = List.filled(code.data_rows, 0), edges = List<Edge>()
   for at, step in code.steps {
-    invariant edges.size == at and follows(code, edges)
-    invariant rotations.size == code.data_rows
     invariant every row, rotation in rotations { rotation == rotation_before(code, at, row) }
 
-    proof one_step_on(code, at)
     previous = replace(edit rotations[step.source], step.rotation)
     turn = u8((Int(step.rotation) - previous).floor_mod(row_bits))
     edges.push(Edge { source: step.source, turn, place: step.place })

@@ -51,19 +51,6 @@ spec fn rotation_before(code: Code, at: Int, row: Int) -> Int {
   0
 }
 
-proof fn one_step_on(code: Code, at: Int) {
-  require 0 <= at < code.steps.size
-
-  claim every row in 0..code.data_rows {
-    rotation_before(code, at + 1, row)
-      == if row == code.steps[at].source {
-        code.steps[at].rotation
-      } else {
-        rotation_before(code, at, row)
-      }
-  }
-}
-
 // Whether each edge turns its row from where it was left to where its step wants it.
 spec fn follows(code: Code, edges: [Edge]) -> Bool {
   edges.size <= code.steps.size and every at, edge in edges {
@@ -200,14 +187,9 @@ proof fn pass_keeps_sums(
   } by {
     at = step_of(code, pass, row)
     edge_of_pass(code, edges, pass, at)
-    from = edges[at].turn + k % row_bits
     bit = (k + code.steps[at].rotation) % row_bits
-    prove bit == (from + rotation_after(code, pass, row)) % row_bits
     prove (bit - code.steps[at].rotation).floor_mod(row_bits) == k % row_bits
-    prove is_explained(code, old_beliefs[row][from], old_advice, pass, row, from)
     prove all_advice_on(code, advice, row, bit) - advice[at][k % row_bits]
-        == all_advice_on(code, old_advice, row, bit) - old_advice[at][k % row_bits] by {
-      cases pass
-    }
+      == all_advice_on(code, old_advice, row, bit) - old_advice[at][k % row_bits]
   }
 }
