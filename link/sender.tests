@@ -92,6 +92,17 @@ test "a report from before a wrap doesn't settle the frame that now has its numb
   expect sender.is_pending(65_536)
 }
 
+test "nor does it once a bit of its check has been flipped" {
+  var sender = Sender { ..Sender.new(link, 1s), next_serial: 65_536 }
+  _ = sender.send("late")
+  _ = sender.next_header(0s)
+
+  var message = write_report(link, Report { serial: 0, attempt: 0, outcome: :decoded(1) })
+  message[7] ^= 1
+  expect sender.hear_report(message) fails BadReport {}
+  expect sender.is_pending(65_536)
+}
+
 test "a report that's garbled, or is about a frame that hasn't gone out, is rejected" {
   var sender = Sender.new(link, 1s)
   _ = sender.send("first")
