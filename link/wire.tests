@@ -27,6 +27,30 @@ test "any one or two flipped bits are caught" {
   }
 }
 
+// Flips up to two bits, where bit 88 stands for none.
+fn damaged(take message: Message, first: Int, second: Int) -> Message {
+  for bit in [first, second] {
+    if bit < 88 { message[bit / 8] ^= u8(1) << (bit % 8) }
+  }
+
+  message
+}
+
+test "damage is caught however many wraps late the message is" {
+  serial = each(0, 65_535, 7 * 65_536 + 258, 255 * 65_536 + 40_000)
+  header = write_header(link, Header { ..sample, serial })
+  report = write_report(link, Report { serial, attempt: 3, outcome: :delivered_earlier })
+  for first in 0..88 {
+    for second in first + 1..=88 {
+      for wraps in [0, 1, 2, 3, 4, 256, 65_536] {
+        near = serial + wraps * 65_536
+        expect read_header(link, damaged(header, first, second), near) is none
+        expect read_report(link, damaged(report, first, second), near) is none
+      }
+    }
+  }
+}
+
 test "a message of another link, kind or size is rejected" {
   message = write_header(link, Header { ..sample, first_row: 1 })
   other = each(

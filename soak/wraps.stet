@@ -1,6 +1,6 @@
 // Runs a link through three wraps of the frame number, with the largest window. Each installment
 // and report is also played back a whole wrap later, just as a new frame with its number is under
-// way.
+// way, both as it was and with a bit flipped.
 import harq { Installment, Message, Receiver, Sender, Settings }
 import harq/channel { Channel }
 
@@ -9,6 +9,12 @@ const frames = 3 * wrap + 1000
 
 // One frame's last installment, and the report that it was delivered.
 data Echo { installment: Installment, report: Message }
+
+fn Echo.with_flipped_bit(take self, bit: Size) -> Echo {
+  @installment.header[bit / 8] ^= u8(1) << (bit % 8)
+  @report[bit / 8] ^= u8(1) << (bit % 8)
+  self
+}
 
 fn check(holds: Bool, rule: Str) {
   if not holds { panic("{rule}") }
@@ -31,9 +37,12 @@ fn main() {
     reception = receiver.receive(installment.header, channel.carry(installment.bits, snr_db))
 
     if echoes.get(serial - wrap) is some(echo) {
-      check(rejects(edit receiver, echo, edit channel), "an old installment is rejected")
-      sender.hear_report(echo.report) catch _ {}
-      check(sender.is_pending(serial), "an old report doesn't settle a new frame")
+      for heard in [echo, echo.with_flipped_bit(serial % 88)] {
+        check(rejects(edit receiver, heard, edit channel), "an old installment is rejected")
+        sender.hear_report(heard.report) catch _ {}
+        check(sender.is_pending(serial), "an old report doesn't settle a new frame")
+      }
+
       echoes_while_buffered += receiver.buffers_in_use()
     }
 
