@@ -179,6 +179,13 @@ pub fn Sender.next_installment(edit self, now: Duration) -> Installment? {
         == (@codeword + @codeword)[named.first_row * row_bytes..][..named.rows * row_bytes]
   }
 
+  // However late the header is read, it can't name another frame.
+  claim if result is some(sent) {
+    every near: Serial {
+      if read_header(@settings, sent.header, near) is some(named) { named.serial == sent.serial }
+    }
+  }
+
   // A frame moves on by just what's handed out, so no row is skipped.
   claim every serial, before in old @frames {
     bytes = if result is some(sent) and sent.serial == serial { sent.bits.size } else { 0 }

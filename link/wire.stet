@@ -5,12 +5,13 @@
 //     frame number (2) | attempt (1) | two fields (2 + 2) | check (4)
 //
 // The frame number is the low 16 bits of the serial, so it wraps. The check is a CRC-32C of the
-// first 7 bytes, XORed with how many times it has wrapped. A reader only accepts a serial that's
-// close to the one it expects. So damage is caught as by any CRC, and at no extra cost a message
-// that was delayed through a wrap can't pass for one about a newer frame.
+// first 7 bytes and then of how many times it has wrapped, which isn't sent. A reader takes the
+// number to mean the serial that's nearest to the one it expects. So at no extra cost, a message
+// that was delayed through a wrap fails its check, just as a damaged one does.
 import crc
 import ../coding/block { Serial }
 import ../coding/decoder { Rounds }
+import ./crc_words { last_word_shows }
 import ./settings { Settings, max_window }
 
 pub const message_size = 11
@@ -46,7 +47,7 @@ pub fn write_header(settings: Settings, header: Header) -> Message {
 }
 
 // Returns none if the message is damaged, is from another link, or is too far from `near`.
-pub fn read_header(settings: Settings, message: [u8], near: Int) -> Header? {
+pub fn read_header(settings: Settings, message: [u8], near: Serial) -> Header? {
   Fields { serial, attempt, first, second } = try read(key(settings, 'H'), message, near)
   Header { serial, attempt, first_row: first, rows: second }
 }
@@ -64,7 +65,7 @@ pub fn write_report(settings: Settings, report: Report) -> Message {
 }
 
 // Returns none in the same cases as `read_header`.
-pub fn read_report(settings: Settings, message: [u8], near: Int) -> Report? {
+pub fn read_report(settings: Settings, message: [u8], near: Serial) -> Report? {
   Fields { serial, attempt, first: kind, second: value } =
     try read(key(settings, 'R'), message, near)
   outcome: Outcome = match kind {
@@ -103,35 +104,53 @@ fn key(settings: Settings, kind: u8) -> u32 {
 }
 
 fn write(key: u32, fields: Fields) -> Message {
-  claim fields_in(key, result) == fields
+  claim fields_in(result, fields.serial) == fields and result.load_le16(0) == fields.serial % 65_536
+  claim every serial: Serial {
+    is_intact(key, result, serial) == (serial / 65_536 == fields.serial / 65_536)
+  }
 
   var body = [u8(0); check_at]
   body.store_le16(0, u16(fields.serial % 65_536))
   body[2] = fields.attempt
   body.store_le16(3, fields.first)
   body.store_le16(5, fields.second)
-  wraps = u32(fields.serial / 65_536)
 
   var message = [u8(0); message_size]
   message[..check_at].copy_from(body)
-  message.store_le32(check_at, crc.crc32c(key, body) ^ wraps)
-  prove message.load_le32(check_at) == crc.crc32c(key, body) ^ wraps
-  prove message.load_le32(check_at) ^ crc.crc32c(key, message[..check_at]) == wraps
+  message.store_le32(check_at, check_of(key, body, fields.serial))
+  prove message[..check_at] == body
+    and message.load_le32(check_at) == check_of(key, body, fields.serial)
+  prove every serial: Serial {
+    (check_of(key, body, serial) == check_of(key, body, fields.serial))
+      == (serial / 65_536 == fields.serial / 65_536)
+  } by {
+    last_word_shows(crc.crc32c(key, body), u32(serial / 65_536), u32(fields.serial / 65_536))
+  }
+
   message
 }
 
-fn read(key: u32, message: [u8], near: Int) -> Fields? {
+fn read(key: u32, message: [u8], near: Serial) -> Fields? {
   if message.size != message_size { return none }
 
-  fields = fields_in(key, message)
-  if fields.serial - max_window <= near <= fields.serial + max_window { fields } else { none }
+  lowest = near - max_window
+  serial = try Serial.of(lowest + (message.load_le16(0) - lowest).floor_mod(65_536))
+  if serial > near + max_window or not is_intact(key, message, serial) { return none }
+  fields_in(message, serial)
 }
 
-// Damage to the message shows up as a wild serial.
-fn fields_in(key: u32, message: [u8]) -> Fields {
+fn fields_in(message: [u8], serial: Serial) -> Fields {
   require message.size == message_size
 
-  wraps = message.load_le32(check_at) ^ crc.crc32c(key, message[..check_at])
-  serial = Int(wraps) * 65_536 + message.load_le16(0)
   Fields { serial, attempt: message[2], first: message.load_le16(3), second: message.load_le16(5) }
+}
+
+fn is_intact(key: u32, message: [u8], serial: Serial) -> Bool {
+  require message.size == message_size
+
+  message.load_le32(check_at) == check_of(key, message[..check_at], serial)
+}
+
+fn check_of(key: u32, body: [u8], serial: Serial) -> u32 {
+  crc.crc32c(crc.crc32c(key, body), u32(serial / 65_536).le_bytes())
 }

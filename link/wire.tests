@@ -6,8 +6,9 @@ test "messages read back" (settings: Settings, header: Header, report: Report) {
   expect read_report(settings, write_report(settings, report), report.serial) == report
 }
 
+// The check here was worked out by another implementation of CRC-32C.
 test "the format hasn't changed" {
-  expect write_header(link, sample) == [2, 1, 3, 140, 0, 18, 0, 0x14, 0xbd, 0x7a, 0x12]
+  expect write_header(link, sample) == [2, 1, 3, 140, 0, 18, 0, 0x3c, 0xa2, 0x43, 0x37]
 }
 
 test "a header isn't taken for the frame that has its number after a wrap" {
