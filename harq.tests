@@ -182,6 +182,17 @@ test "a frame gets through after so many losses that its attempt number comes ro
   world.expect_finished()
 }
 
+test "a copy of an installment adds nothing, even if another has come since" {
+  var world = new_world()
+  world.send()
+  for _ in 0..2 { world.try_once(:blacked_out) }
+
+  first = copy world.installments[0]
+  report = wire.read_report(link, world.arrive(first, :blacked_out), 0)
+  expect report?.outcome
+    == :needs_more(wire.Held { rows: u16(world.streams[0].size / 8), has_data: true })
+}
+
 test "a whole window gets through after a long blackout or jamming, with one buffer" {
   signal = each(Signal.blacked_out, :jammed)
   var world = new_world()
