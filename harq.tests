@@ -154,6 +154,14 @@ fn World.try_once(edit self, signal: Signal) {
   @sender.hear_report(@arrive(installment, signal))
 }
 
+// Loses the next installment, and lets the poll that follows it through.
+fn World.lose_one(edit self) -> Installment {
+  lost = @transmit() else panic("the sender has given up")
+  @now += 1s
+  @try_once(:clear)
+  lost
+}
+
 // The attempt number wraps after 256 tries.
 test "a frame gets through on its first try after a long blackout" {
   var world = new_world()
@@ -172,11 +180,7 @@ test "a frame gets through after so many losses that its attempt number comes ro
   var world = new_world()
   world.send()
   for _ in 0..100 { world.try_once(:blacked_out) }
-  for _ in 0..losses {
-    expect world.transmit() is some(lost) and not lost.bits.is_empty()
-    world.now += 1s
-    world.try_once(:clear)  // This is a poll.
-  }
+  for _ in 0..losses { expect not world.lose_one().bits.is_empty() }
 
   for _ in 0..tries { world.try_once(:clear) }
   world.expect_finished()
@@ -191,6 +195,27 @@ test "a copy of an installment adds nothing, even if another has come since" {
   report = wire.read_report(link, world.arrive(first, :blacked_out), 0)
   expect report?.outcome
     == :needs_more(wire.Held { rows: u16(world.streams[0].size / 8), has_data: true })
+}
+
+test "each installment that arrives counts just once, among losses, stragglers and copies" (
+  seed: u8,
+) {
+  var world = new_world(), rng = random.new(seed), sent = List<Installment>(), arrived = Set<Int>()
+  world.send()
+  for _ in 0..20 {
+    for _ in 0..try rng.choice([0, 0, 1, rng.below(300), 255]) { sent.push(world.lose_one()) }
+
+    world.try_once(:blacked_out)
+    arrived.add(sent.size)
+    sent.push(try world.installments.last())
+
+    // This is any of the latest 128, whether or not it has come before.
+    pick = max(sent.size - 1 - try rng.choice([0, 1, rng.below(128), 127]), 0)
+    arrived.add(pick)
+    report = wire.read_report(link, world.arrive(sent[pick], :blacked_out), 0)
+    expect report?.outcome is some(:needs_more(held))
+      and held.rows == arrived.keys().sum(at => sent[at].bits.size / 8)
+  }
 }
 
 test "a whole window gets through after a long blackout or jamming, with one buffer" {
