@@ -16,7 +16,7 @@
 - A first installment has all of the data and at least 256 bits of parity, but never all of the parity. A new sender starts at a code rate of one half.
 - The sender learns from whether frames decoded, and from how many rounds that took. Once a report shows that a frame lost an installment or its buffer, that frame teaches it nothing more.
 - A follow-up makes up what the receiver lacks, and adds at least an eighth to what it holds, up to one codeword. For a frame with no data, it aims at no less than twice the data's size. After the last parity row, the codeword starts again.
-- An installment with the same attempt number as the last one added to its frame's buffer is taken for a duplicate, and adds nothing. That number wraps at 256, so a run of exactly 255 lost installments costs one extra try. A duplicate that comes after a different installment is counted again.
+- A copy of an installment that's already in its frame's buffer adds nothing, if it's one of that frame's latest 128. Attempt numbers wrap at 256, so an older copy is counted again, and can cost one extra try.
 - The oldest frame that has something to send goes first.
 - If a report is overdue, the sender polls with a bare header, once in each timeout, for as long as it takes. A poll counts as a frame in the air, so it may have to wait its turn.
 - When the pool is full, the newest undecoded frame loses its evidence. When the sender hears of that, it limits the frames in the air to one fewer than were waiting for a report, or than the old limit if that's lower, and to at least one. It adds one back for each frame that's delivered without needing a buffer.

@@ -174,15 +174,12 @@ test "a frame gets through on its first try after a long blackout" {
 }
 
 test "a frame gets through after so many losses that its attempt number comes round again" {
-  // After exactly 255, the receiver takes the next installment for a duplicate of the last that it
-  // heard.
-  (losses, tries) = each((254, 1), (255, 2), (256, 1))
   var world = new_world()
   world.send()
   for _ in 0..100 { world.try_once(:blacked_out) }
-  for _ in 0..losses { expect not world.lose_one().bits.is_empty() }
+  for _ in 0..each(254, 255, 256) { expect not world.lose_one().bits.is_empty() }
 
-  for _ in 0..tries { world.try_once(:clear) }
+  world.try_once(:clear)
   world.expect_finished()
 }
 

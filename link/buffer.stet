@@ -9,7 +9,8 @@ pub type Buffer {
   pub readonly owner: Serial?,
   pub readonly evidence: List<Confidence>,
   pub readonly held: Held,
-  pub readonly last_attempt: u8?,
+  // For each attempt number, whether its installment is in the evidence.
+  pub readonly is_added: [Bool; 256],
 }
   claim is_capped(@evidence)
   claim every method { @evidence.size == old @evidence.size }
@@ -28,17 +29,17 @@ pub fn Buffer.new(rows: u16) -> Buffer {
   claim result.owner is none and result.evidence.size == rows * row_bits
 
   evidence = List.filled(Int(rows) * row_bits, i8(0))
-  Buffer { owner: none, evidence, held: nothing_held, last_attempt: none }
+  Buffer { owner: none, evidence, held: nothing_held, is_added: [false; 256] }
 }
 
 pub fn Buffer.assign(edit self, serial: Serial) {
-  claim @owner == serial and @held == nothing_held and @last_attempt is none
+  claim @owner == serial and @held == nothing_held and every is_added in @is_added { not is_added }
   claim every c in @evidence { c == 0 }
 
   @evidence.fill(0)
   @owner = serial
   @held = nothing_held
-  @last_attempt = none
+  @is_added.fill(false)
 }
 
 pub fn Buffer.release(edit self) {
@@ -61,23 +62,35 @@ pub spec fn Buffer.adds_up_to(
   sum: [Confidence],
 ) -> Bool {
   is_own = @owner == header.serial
-  if is_own and @last_attempt == header.attempt { return sum == @evidence }
+  if is_own and @is_added[header.attempt] { return sum == @evidence }
 
   sum.size == @evidence.size and every bit, c in sum {
     c == combined(if is_own { @evidence[bit] } else { 0 }, heard_of(bit, sum.size, header, heard))
   }
 }
 
-// Adds an installment's confidences, unless it has the same attempt number as the last one.
+// Attempt numbers wrap, so hearing one frees the number that's half a turn away for its next use.
+// None is missed, since the sender only moves on after a report on an installment or on its poll.
+pub fn Buffer.hear_attempt(edit self, attempt: u8) {
+  claim identical(self, Buffer { ..old self, is_added: @is_added })
+  claim every number in 0..256 {
+    @is_added[number] == ((old @is_added)[number] and (number - attempt).abs() != 128)
+  }
+
+  @is_added[attempt +% 128] = false
+}
+
+// Adds an installment's confidences, unless they've been added already.
 pub fn Buffer.add(edit self, header: Header, heard: [Confidence]) {
   // Every caller has to prove that the installment is of this buffer's own frame.
   proved require @owner == header.serial
   require Int(header.first_row) * row_bits < @evidence.size, heard.size <= @evidence.size
   claim @owner == old @owner
-  claim (old self).adds_up_to(header, heard, @evidence) and @last_attempt == header.attempt
+  claim (old self).adds_up_to(header, heard, @evidence) and @is_added[header.attempt]
 
-  if @last_attempt == header.attempt { return }
-  @last_attempt = header.attempt
+  @hear_attempt(header.attempt)
+  if @is_added[header.attempt] { return }
+  @is_added[header.attempt] = true
 
   start = Int(header.first_row) * row_bits
   before_end = min(heard.size, @evidence.size - start)

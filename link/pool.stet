@@ -74,6 +74,19 @@ pub fn Pool.add(edit self, header: Header, heard: [Confidence]) -> Size {
   at
 }
 
+// A poll has no evidence, and only shows which attempt its frame has reached.
+pub fn Pool.hear_poll(edit self, header: Header) {
+  claim every i, before in old @buffers {
+    if before.owner == header.serial {
+      @buffers[i].owner == before.owner and @buffers[i].evidence == before.evidence
+    } else {
+      identical(@buffers[i], before)
+    }
+  }
+
+  if @find(header.serial) is some(at) { @buffers[at].hear_attempt(header.attempt) }
+}
+
 pub fn Pool.release(edit self, serial: Serial) {
   claim every i, before in old @buffers {
     if before.owner == serial { @buffers[i].owner is none } else { identical(@buffers[i], before) }

@@ -16,11 +16,13 @@ test "the pool keeps each frame's own sum, for the oldest frames that fit" (
   capacity: FewBuffers,
   events: List<Event>,
 ) {
-  var pool = Pool.new(capacity, 1), model = Map<Int, Int>()
-  for attempt, event in events {
+  var pool = Pool.new(capacity, 1), model = Map<Int, Int>(), tries = Map<Int, Int>()
+  for event in events {
     match event {
       :fails_to_decode(frame, confidence) => {
-        header = Header { serial: frame.serial, attempt: u8.wrap(attempt), first_row: 0, rows: 1 }
+        tries.increment(frame.serial)
+        attempt = u8.wrap(tries[frame.serial] - 1)
+        header = Header { serial: frame.serial, attempt, first_row: 0, rows: 1 }
         at = pool.add(header, [confidence; 64])
         sum = ((model.get(frame.serial) else 0) + Int(confidence).clamp(-31, 31)).clamp(-31, 31)
         expect pool.buffers[at].evidence.all(c => c == sum)

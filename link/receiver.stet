@@ -123,10 +123,15 @@ pub fn Receiver.receive(edit self, message: [u8], heard: [Confidence]) -> Recept
 
   claim every i, buffer in @pool.buffers {
     if buffer.owner is some(serial) {
-      if incoming is some(its) and its.serial == serial and succeeds and not heard.is_empty() {
-        (old @pool).adds_up_to(its, heard, buffer.evidence)
+      before = (old @pool).buffers[i]
+      if incoming is some(its) and its.serial == serial and succeeds {
+        if heard.is_empty() {
+          buffer.owner == before.owner and buffer.evidence == before.evidence
+        } else {
+          (old @pool).adds_up_to(its, heard, buffer.evidence)
+        }
       } else {
-        identical(buffer, (old @pool).buffers[i])
+        identical(buffer, before)
       }
     }
   }
@@ -168,7 +173,10 @@ pub fn Receiver.receive(edit self, message: [u8], heard: [Confidence]) -> Recept
   if not @ledger.awaits(serial) { fail :outside_window }
 
   @newest = max(@newest, serial)
-  if header.rows == 0 { return @reply(header, :needs_more(@pool.held(serial))) }
+  if header.rows == 0 {
+    @pool.hear_poll(header)
+    return @reply(header, :needs_more(@pool.held(serial)))
+  }
 
   id = @id_of(serial)
   at = @pool.add(header, heard)
