@@ -3,6 +3,11 @@ test "a strong signal is heard for certain, lowest bit first" {
   expect channel.carry([0b0000_0110], 20.0) == [31, -31, -31, 31, 31, 31, 31, 31]
 }
 
+test "a channel with no noise loses nothing" {
+  var channel = Channel.new(1)
+  expect channel.carry([0b0000_0110], F64.infinity()) == [31, -31, -31, 31, 31, 31, 31, 31]
+}
+
 // The textbook error rate of BPSK at 0 dB is Q(sqrt(2)), which is 7.86%.
 test "bits flip as often as theory says" {
   var channel = Channel.new(1)
