@@ -8,6 +8,16 @@ test "a channel with no noise loses nothing" {
   expect channel.carry([0b0000_0110], F64.infinity()) == [31, -31, -31, 31, 31, 31, 31, 31]
 }
 
+test "less noise never spoils a bit that was heard for certain" (
+  bits: List<u8>,
+  gain_db: F64,
+  seed: Int,
+) {
+  var channel = Channel.new(seed), clearer = Channel.new(seed)
+  if gain_db.is_nan() { return }
+  expect clearer.carry(bits, 20.0 + gain_db.abs()) == channel.carry(bits, 20.0)
+}
+
 // The textbook error rate of BPSK at 0 dB is Q(sqrt(2)), which is 7.86%.
 test "bits flip as often as theory says" {
   var channel = Channel.new(1)
