@@ -15,18 +15,18 @@ pub fn Channel.new(seed: Int) -> Channel { Channel { rng: random.new(seed) } }
 pub fn Channel.carry(edit self, bits: [u8], snr_db: F64) -> List<Confidence> {
   claim is_capped(result)
 
-  // The log-likelihood ratio of a noisy symbol is itself Gaussian, with a variance of twice its
-  // mean.
-  mean = 4.0 * F64(10).pow(snr_db / 10.0)
-  deviation = (2.0 * mean).sqrt()
+  // The noise has a deviation of 1, so a noisy symbol's log-likelihood ratio is its value times
+  // twice the amplitude.
+  amplitude = (2.0 * F64(10).pow(snr_db / 10.0)).sqrt()
+  scale = 2.0 * amplitude
 
   var heard = List<Confidence>()
   heard.reserve(bits.size * 8)
   for byte in bits {
     for at in 0..8 by 2 {
       (first, second) = @rng.normal32_pair()
-      heard.push(confidence_of(symbol(byte >> at) * mean + F64(first) * deviation))
-      heard.push(confidence_of(symbol(byte >> (at + 1)) * mean + F64(second) * deviation))
+      heard.push(confidence_of(scale * (symbol(byte >> at) * amplitude + F64(first))))
+      heard.push(confidence_of(scale * (symbol(byte >> (at + 1)) * amplitude + F64(second))))
     }
   }
 
