@@ -29,6 +29,16 @@ test "time passes on a hop with no delay that loses everything" {
   expect hop.run(1s, 10.0).is_empty() and hop.now == 1s and hop.sender.is_pending(0)
 }
 
+test "a poll that takes no airtime leaves the modem free for the next frame" {
+  var hop =
+    Hop.new(link, Options { symbols_per_second: 1000, header_symbols: 0, delay: 0s, loss: 1.0 })
+  for _ in 0..link.window { _ = hop.send("lost") }
+
+  // Each first installment takes 1.152 s, so the last of the eight starts at 8.064 s.
+  _ = hop.run(8065ms, 10.0)
+  expect hop.totals.symbols == 8 * 1152
+}
+
 // Keeps the link busy for some seconds, and returns how many installments each frame took.
 fn Hop.work(edit self, seconds: Int, snr_db: F64) -> F64 {
   before = @totals
