@@ -39,6 +39,23 @@ test "a poll that takes no airtime leaves the modem free for the next frame" {
   expect hop.totals.symbols == 8 * 1152
 }
 
+// Each call of `run` wakes the hop, so this shows any moment at which it should have woken itself.
+test "a run is the same however its time is cut up" {
+  options = Options {
+    symbols_per_second: each(2000, 1_000_000),
+    delay: each(0s, 280ms),
+    loss: each(0.0, 0.5, 1.0),
+    header_symbols: each(u16(0), u16(352)),
+    buffers: 2,
+  }
+
+  var whole = Hop.new(link, options), frames = List<Frame>()
+  for serial in 0..link.window { _ = whole.send("frame {serial}") }
+  var sliced = copy whole
+  for _ in 0..1000 { frames.append(sliced.run(7ms, -3.0)) }
+  expect whole.run(7s, -3.0) == frames and whole.totals == sliced.totals
+}
+
 // Keeps the link busy for some seconds, and returns how many installments each frame took.
 fn Hop.work(edit self, seconds: Int, snr_db: F64) -> F64 {
   before = @totals
