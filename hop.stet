@@ -5,7 +5,9 @@ pub module
 
 import random
 import ./channel { Channel }
-import ./harq { Capacity, Confidence, Frame, Message, Receiver, Refused, Sender, Serial, Settings }
+import ./harq {
+  Capacity, Confidence, Frame, Installment, Message, Receiver, Refused, Sender, Serial, Settings,
+}
 
 pub type SymbolRate = Int where it >= 1
 pub type Delay = Duration where it >= 0s
@@ -74,7 +76,11 @@ pub fn Hop.run(edit self, time: Delay, snr_db: F64) -> List<Frame> {
   while @now < end {
     @land_bursts(edit frames)
     @land_replies()
-    if @modem_free_at <= @now { @transmit(snr_db) }
+
+    // If headers are free, a poll takes no time.
+    while @modem_free_at <= @now and @sender.next_installment(@now) is some(installment) {
+      @transmit(installment, snr_db)
+    }
 
     sender_at = if @modem_free_at > @now { some(@modem_free_at) } else { @sender.next_deadline() }
     events = [sender_at, @bursts.first()?.arrival, @replies.first()?.arrival]
@@ -85,8 +91,7 @@ pub fn Hop.run(edit self, time: Delay, snr_db: F64) -> List<Frame> {
   frames
 }
 
-fn Hop.transmit(edit self, snr_db: F64) {
-  installment = @sender.next_installment(@now) else return
+fn Hop.transmit(edit self, installment: Installment, snr_db: F64) {
   symbols = installment.bits.size * 8 + @options.header_symbols
   @totals.symbols += symbols
   @totals.installments += 1
