@@ -188,7 +188,6 @@ proof fn pass_keeps_sums(
     at = step_of(code, pass, row)
     edge_of_pass(code, edges, pass, at)
     bit = (k + code.steps[at].rotation) % row_bits
-    prove (bit - code.steps[at].rotation).floor_mod(row_bits) == k % row_bits
     prove all_advice_on(code, advice, row, bit) - advice[at][k % row_bits]
       == all_advice_on(code, old_advice, row, bit) - old_advice[at][k % row_bits]
   }

@@ -7,6 +7,7 @@ const polynomial: u32 = 0x82f6_3b78
 pub proof fn last_word_shows(start: u32, a: u32, b: u32) {
   claim (crc.crc32c_of(start, a.le_bytes()) == crc.crc32c_of(start, b.le_bytes())) == (a == b)
 
+  // Each CRC is its word, XORed and shifted in the same way, and both of those can be undone.
   feeds_whole_word(start, a)
   feeds_whole_word(start, b)
   shifts_lose_nothing(~start ^ a, ~start ^ b, 32)
@@ -20,6 +21,7 @@ proof fn feeds_whole_word(start: u32, word: u32) {
   feeds_bytes(~start, word, 4)
 }
 
+// The same holds partway through, once the bytes that are still to come are XORed in.
 proof fn feeds_bytes(register: u32, word: u32, n: Int) {
   require 0 <= n <= 4
   claim Crc.register_after(register, polynomial, word.le_bytes(), n) ^ u32(u64(word) >> (8 * n))
@@ -27,16 +29,7 @@ proof fn feeds_bytes(register: u32, word: u32, n: Int) {
 
   if n > 0 {
     feeds_bytes(register, word, n - 1)
-    before = Crc.register_after(register, polynomial, word.le_bytes(), n - 1)
-    rest = u32(u64(word) >> (8 * (n - 1)))
-    prove word.le_bytes()[n - 1] == u8.wrap(rest) and u32(u64(word) >> (8 * n)) == rest >> 8 by {
-      cases n
-    }
-
     crc.shift_bits_add(register ^ word, polynomial, 8 * (n - 1), 8)
-    crc.shift_bits_xor(before, rest, polynomial, 8)
-    crc.shift_bits_xor(before, u32(u8.wrap(rest)), polynomial, 8)
-    crc.shift_byte_splits(rest, polynomial)
   }
 }
 

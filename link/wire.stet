@@ -118,8 +118,6 @@ fn write(key: u32, fields: Fields) -> Message {
   var message = [u8(0); message_size]
   message[..check_at].copy_from(body)
   message.store_le32(check_at, check_of(key, body, fields.serial))
-  prove message[..check_at] == body
-    and message.load_le32(check_at) == check_of(key, body, fields.serial)
   prove every serial: Serial {
     (check_of(key, body, serial) == check_of(key, body, fields.serial))
       == (serial / 65_536 == fields.serial / 65_536)
