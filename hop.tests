@@ -75,3 +75,60 @@ test "the code rate follows the weather down and up again, and most frames then 
     expect low < hop.sender.code_rate() < high
   }
 }
+
+// The tests from here on measure what frames cost on the default hop, with its window kept full.
+
+data Tally { frames: Int, symbols: Int }
+
+fn Hop.tally_since(self, before: Totals) -> Tally {
+  Tally { frames: @totals.frames - before.frames, symbols: @totals.symbols - before.symbols }
+}
+
+fn Hop.run_full(edit self, time: Delay, snr_db: F64) {
+  while @sender.has_room() { _ = @send("traffic") }
+  _ = @run(time, snr_db)
+}
+
+fn Hop.hold_steady(edit self, seconds: Int, snr_db: F64) -> Tally {
+  before = @totals
+  for _ in 0..100 * seconds { @run_full(10ms, snr_db) }
+  @tally_since(before)
+}
+
+// It has had 20 s of clear sky.
+fn settled_hop() -> Hop {
+  var hop = Hop.new(Settings { session: 1 })
+  _ = hop.hold_steady(20, 6.0)
+  hop
+}
+
+test "the sender follows a lasting fall from 6 to -4 dB, and the rise after it" {
+  set_time_limit(120s)
+  var hop = settled_hop()
+  expect hop.hold_steady(10, -4.0).frames >= 140
+  for _ in 0..3 { expect hop.hold_steady(10, -4.0).frames >= 340 }
+  expect hop.hold_steady(10, 6.0).frames >= 700
+  expect hop.hold_steady(10, 6.0).frames >= 1080
+}
+
+// Of each `period`, the first `spell` is at `spell_db`.
+data Weather { snr_db: F64, period: Duration, spell: Duration, spell_db: F64 }
+
+fn Hop.endure(edit self, seconds: Int, weather: Weather) -> Tally {
+  before = @totals
+  end = @now + seconds * 1s
+  while @now < end {
+    @run_full(weather.spell, weather.spell_db)
+    @run_full(weather.period - weather.spell, weather.snr_db)
+  }
+
+  @tally_since(before)
+}
+
+test "brief clear spells don't keep the sender from following a lasting fall" {
+  set_time_limit(120s)
+  var hop = settled_hop()
+  storm = Weather { snr_db: -4.0, period: 100ms, spell: 10ms, spell_db: 6.0 }
+  expect hop.endure(10, storm).frames >= 140
+  expect hop.endure(10, storm).frames >= 340
+}
