@@ -80,6 +80,8 @@ test "the code rate follows the weather down and up again, and most frames then 
 
 data Tally { frames: Int, symbols: Int }
 
+fn Tally.cost(self) -> Int { @symbols.ceil_div(@frames) }
+
 fn Hop.tally_since(self, before: Totals) -> Tally {
   Tally { frames: @totals.frames - before.frames, symbols: @totals.symbols - before.symbols }
 }
@@ -131,4 +133,37 @@ test "brief clear spells don't keep the sender from following a lasting fall" {
   storm = Weather { snr_db: -4.0, period: 100ms, spell: 10ms, spell_db: 6.0 }
   expect hop.endure(10, storm).frames >= 140
   expect hop.endure(10, storm).frames >= 340
+}
+
+test "a 10 ms dropout once a second adds at most 10% to the cost of a frame" {
+  set_time_limit(120s)
+  var hop = Hop.new(Settings { session: 1 })
+  dropouts = Weather { snr_db: 6.0, period: 1s, spell: 10ms, spell_db: -30.0 }
+  _ = hop.endure(20, dropouts)
+  expect hop.endure(40, dropouts).cost() <= 9750
+}
+
+// Runs at 6 dB, and puts random bits in place of those of every hundredth installment.
+fn Hop.endure_jamming(edit self, seconds: Int) -> Tally {
+  before = @totals
+  var rng = random.new(1)
+
+  // No two installments start in the same step, since a header alone takes 352 us.
+  for _ in 0..4000 * seconds {
+    sent = @totals.installments
+    @run_full(250us, 6.0)
+    if @totals.installments > sent and @totals.installments % 100 == 0 {
+      edit burst = @bursts[@bursts.size - 1]
+      burst.heard = @channel.carry(rng.bytes(burst.heard.size / 8), 6.0)
+    }
+  }
+
+  @tally_since(before)
+}
+
+test "jamming one installment in 100 adds at most 10% to the cost of a frame" {
+  set_time_limit(120s)
+  var hop = Hop.new(Settings { session: 1 })
+  _ = hop.endure_jamming(20)
+  expect hop.endure_jamming(40).cost() <= 9750
 }
