@@ -1,7 +1,6 @@
 # Notes
 
 ## Open questions
-- **Should a brief fade raise the cost of every frame?** The sender learns from each follow-up, so one unlucky frame counts many times. On a 6 dB hop, a 10 ms dropout once a second costs 65% more symbols, and jamming 1 installment in 100 more than doubles them. Learning only from first installments cuts both to about 2%, but after a lasting fall from 6 to -4 dB it then carries a tenth as many frames, for at least 40 s.
 - **Should the sender go quiet in an outage?** When nothing gets through, it sends its whole window, and then polls every frame once in each timeout. With the default settings at a million symbols a second, a 30 s outage costs 23 million symbols or more. Backing off would save most of them, and make recovery slower.
 - **Should the limit on frames in the air recover during a deep fade?** It only rises when a frame needs no buffer. If a caller hands over a round trip's reports before it asks for any installment, the limit falls to one and stays there. At -10 dB with 8 buffers, that carries an eighth as many frames. Probing for a higher limit would waste some symbols.
 
@@ -16,6 +15,7 @@
 ## Other rules
 - A first installment has all of the data and at least 256 bits of parity, but never all of the parity. A new sender starts at a code rate of one half, or lower if `max_payload` is 16 or less.
 - The sender learns from whether frames decoded, and from how many rounds that took. Once a report shows that a frame lost an installment or its buffer, that frame teaches it nothing more.
+- A follow-up teaches the sender nothing if, of the first installments that it has learned from since that frame's, more decoded than failed. So a brief fade only makes the frames that met it dear.
 - A follow-up makes up what the receiver lacks, and adds at least an eighth to what it holds, rounded down to 64-bit rows, up to one codeword. For a frame with no data, it aims at no less than twice the data's size. After the last parity row, the codeword starts again.
 - A frame whose first installment was lost, or found no buffer, is rebuilt from parity. Its data isn't sent again while any parity is unsent.
 - A copy of an installment that's already in its frame's buffer adds nothing, if it's one of that frame's latest 128. Attempt numbers wrap at 256, so an older copy is counted again, and can cost one extra try.

@@ -20,6 +20,8 @@ type Frame {
   is_delivered: Bool = false,
   can_teach: Bool = true,
   needed_buffer: Bool = false,
+  // For each first installment that's been reported on since this frame's, whether it decoded.
+  later_firsts: List<Bool> = [],
 }
 
 type PlainSender { frames: List<Frame> = [], pace: Pace = Pace.new(5), limit: Int = link.window }
@@ -57,6 +59,8 @@ fn PlainSender.hear(edit self, report: Report) {
   edit frame = @frames[report.serial]
   if frame.is_delivered { return }
 
+  is_delivered = report.outcome is :decoded(_) | :delivered_earlier
+  var is_first = false
   if report.attempt == u8.wrap(frame.tries - 1) and frame.request is none {
     frame.deadline = none
     if report.outcome is :needs_more(held) {
@@ -64,7 +68,10 @@ fn PlainSender.hear(edit self, report: Report) {
       if held.rows != frame.rows_sent { frame.can_teach = false }
     }
 
-    if frame.can_teach { @pace.learn(frame.rows_sent, report.outcome) }
+    is_first = frame.can_teach and frame.tries == 1
+    if is_first { frame.later_firsts.clear() }
+    was_unlucky = 2 * frame.later_firsts.count(decoded => decoded) > frame.later_firsts.size
+    if frame.can_teach and not was_unlucky { @pace.learn(frame.rows_sent, report.outcome) }
     if report.outcome is :no_room {
       frame.request = Held { rows: 0, has_data: false }
       frame.can_teach = false
@@ -72,10 +79,14 @@ fn PlainSender.hear(edit self, report: Report) {
     }
   }
 
-  if report.outcome is :decoded(_) | :delivered_earlier {
+  if is_delivered {
     frame.is_delivered = true
     frame.deadline = none
     if not frame.needed_buffer and @limit < link.window { @limit += 1 }
+  }
+
+  for serial in 0..@frames.size {
+    if is_first and serial != report.serial { @frames[serial].later_firsts.push(is_delivered) }
   }
 }
 

@@ -13,6 +13,8 @@ pub type Sender {
   code: Code,
   codeword: List<u8>,
   pace: Pace,
+  // How many more first installments have decoded than have failed.
+  lead: Int,
   next_serial: Serial,
   frames: Map<Serial, Pending>,
   // The frames that have something to send, and the deadlines of those that wait, in order. An
@@ -60,6 +62,9 @@ pub type Sender {
   claim @waiting == @frames.values().count(frame => frame.stage is :waiting_until(_))
   claim @max_waiting >= 1
 
+  // Each frame counts toward the lead once at most.
+  claim @lead.abs() + @frames.values().count(frame => frame.lead_at_first is none) <= @next_serial
+
 type Pending {
   outgoing: Outgoing,
   attempt: u8 = 0,
@@ -69,6 +74,8 @@ type Pending {
   is_intact: Bool = true,
   // Whether the latest installment builds on evidence in the receiver's pool.
   uses_buffer: Bool = false,
+  // The sender's lead, just after it learned what became of this frame's first installment.
+  lead_at_first: Int? = none,
 }
 
 type Stage = unsent | waiting_until(Duration) | overdue | needs_more(Held)
@@ -109,6 +116,7 @@ pub fn Sender.new(settings: Settings, timeout: Timeout) -> Sender {
     codeword: List.filled(code.rows() * row_bytes, u8(0)),
     pace: Pace.new(code.data_rows),
     code,
+    lead: 0,
     next_serial: 0,
     frames: Map(),
     ready: Heap(),
@@ -299,7 +307,7 @@ pub fn Sender.hear_report(edit self, message: [u8]) fails BadReport {
   // Each installment is only learned from and followed up once, however many reports there are on
   // it.
   is_news = report.attempt == frame.attempt and frame.stage is not :needs_more(_)
-  if is_news { frame.teach(edit @pace, report.outcome) }
+  if is_news { frame.teach(edit @pace, edit @lead, report.outcome) }
 
   was_waiting = frame.stage is :waiting_until(_)
   match report.outcome {
@@ -321,9 +329,18 @@ pub fn Sender.hear_report(edit self, message: [u8]) fails BadReport {
   }
 }
 
-fn Pending.teach(edit self, edit pace: Pace, outcome: Outcome) {
+fn Pending.teach(edit self, edit pace: Pace, edit lead: Int, outcome: Outcome) {
   if outcome is :needs_more(held) and held.rows != @outgoing.rows_sent { @is_intact = false }
-  if @is_intact { pace.learn(@outgoing.rows_sent, outcome) }
+  if not @is_intact { return }
+
+  if @lead_at_first is none {
+    lead += if outcome is :decoded(_) | :delivered_earlier { 1 } else { -1 }
+    @lead_at_first = lead
+  }
+
+  // Follow-ups are what show how deep a fade is. But if most first installments have decoded since
+  // this frame's failed, the fade is over, and what the frame still needs says nothing of the rest.
+  if @lead_at_first is some(before) and lead <= before { pace.learn(@outgoing.rows_sent, outcome) }
   if outcome is :no_room { @is_intact = false }
 }
 
