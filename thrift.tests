@@ -64,3 +64,45 @@ test "however a few frames are unlucky, and for however long, the rest cost at m
     expect cost_to_bystanders(snr_db, mishap, tries) * 100 <= calm * 110
   }
 }
+
+type FewBuffers = Int where 1 <= it <= 12
+
+// In a blackout the limit on frames in the air can't rise, so this shows if it ever fell too far.
+test "a blackout leaves one frame in the air for each buffer, however the modem was timed" (
+  buffers: FewBuffers,
+  seed: u16,
+) {
+  var ends = Ends.new(8, buffers), rng = random.new(seed), reports = Deque<Message>()
+  for _ in 0..60 {
+    count = try rng.choice([1, rng.below(8), rng.below(64)])
+    match rng.below(4) {
+      0 => for _ in 0..count {
+        while ends.sender.has_room() { _ = ends.sender.send("") }
+        if ends.sender.next_installment(ends.now) is some(next) { ends.outbox.push(next) }
+      }
+      1 => for _ in 0..min(count, ends.outbox.size) {
+        installment = ends.outbox.remove(0)
+        if rng.chance(0.05) { continue }
+        report = ends.carry(installment, if rng.chance(0.1) { 10.0 } else { -40.0 })
+        if not rng.chance(0.05) { reports.push_back(report) }
+      }
+      2 => for _ in 0..count {
+        if reports.pop_front() is some(report) { ends.sender.hear_report(report) }
+      }
+      else => ends.now += count * 300ms
+    }
+  }
+
+  for report in reports { ends.sender.hear_report(report) }
+  for _ in 0..8 {
+    ends.now += 600ms
+    for installment in replace(edit ends.outbox, []) {
+      ends.sender.hear_report(ends.carry(installment, -40.0))
+      ends.ask()
+    }
+
+    ends.ask()
+  }
+
+  expect ends.outbox.size == buffers
+}

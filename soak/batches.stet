@@ -7,6 +7,11 @@ const header_symbols = 352
 
 data Tally { frames: Int = 0, symbols: Int = 0 }
 
+// Whether this has at least three quarters as many frames, at no more than 10% more for each.
+fn Tally.keeps_up_with(self, other: Tally) -> Bool {
+  @frames * 4 >= other.frames * 3 and @symbols * other.frames * 10 <= other.symbols * @frames * 11
+}
+
 // Each round trip carries all that the sender will give, and it's asked for more after each `batch`
 // of reports. This counts the 500 round trips that follow the first 100.
 fn measure(max_payload: Int, buffers: Int, snr_db: F64, batch: Int) -> Tally {
@@ -43,5 +48,18 @@ fn main() {
   deep_fade = measure(1024, 8, -10.0, batch: window)
   if deep_fade.frames < 372 or deep_fade.symbols > 107_000 * deep_fade.frames {
     panic("batches in a deep fade carried {deep_fade}")
+  }
+
+  // At -7 dB some of these small frames need a buffer and some don't, so the limit moves both ways.
+  for snr_db in [-10.0, -7.0, -4.0] {
+    for buffers in [1, 2, 3, 8, 30, 70] {
+      single = measure(64, buffers, snr_db, batch: 1)
+      for batch in [5, window] {
+        batched = measure(64, buffers, snr_db, batch)
+        if not batched.keeps_up_with(single) {
+          panic("at {snr_db} dB with {buffers} buffers, {batched} falls behind {single}")
+        }
+      }
+    }
   }
 }
