@@ -2,7 +2,6 @@
 
 ## Open questions
 - **Should the sender go quiet in an outage?** When nothing gets through, it sends its whole window, and then polls every frame once in each timeout. With the default settings at a million symbols a second, a 30 s outage costs 23 million symbols or more. Backing off would save most of them, and make recovery slower.
-- **Should the limit on frames in the air recover during a deep fade?** It only rises when a frame needs no buffer. If a caller hands over a round trip's reports before it asks for any installment, the limit falls to one and stays there. At -10 dB with 8 buffers, that carries an eighth as many frames. Probing for a higher limit would waste some symbols.
 
 ## Rules that must always hold
 1. No frame is delivered twice.
@@ -21,6 +20,7 @@
 - A copy of an installment that's already in its frame's buffer adds nothing, if it's one of that frame's latest 128. Attempt numbers wrap at 256, so an older copy is counted again, and can cost one extra try.
 - The oldest frame that has something to send goes first.
 - If a report is overdue, the sender polls with a bare header, once in each timeout, for as long as it takes. A poll counts as a frame in the air, so it may have to wait its turn.
-- When the pool is full, the newest undecoded frame loses its evidence. When the sender hears of that, it limits the frames in the air to one fewer than were waiting for a report, or than the old limit if that's lower, and to at least one. It adds one back for each frame that's delivered without needing a buffer.
+- When the pool is full, the newest undecoded frame loses its evidence. When the sender hears of that, it lowers its limit on frames in the air by one if that frame was still in the air, and cuts it to the demand, but never below one. It adds one back for each frame that's delivered without needing a buffer.
+- The demand is the number of frames that were in the air, overdue or holding a buffer when the sender was last asked for something to send. It's one less for each that has since found no room, and one more for each that was delivered without a buffer. So reports in a batch limit the link no more than they would one at a time.
 - A frame can't start until the one a window before it has been reported as delivered. A window is at most 32,767 frames, and a session at most 2^48 - 1, after which `send` panics.
 - A message is rejected if its frame is more than 32,767 from the newest that its reader knows of.

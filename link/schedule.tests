@@ -24,7 +24,12 @@ type Frame {
   later_firsts: List<Bool> = [],
 }
 
-type PlainSender { frames: List<Frame> = [], pace: Pace = Pace.new(5), limit: Int = link.window }
+type PlainSender {
+  frames: List<Frame> = [],
+  pace: Pace = Pace.new(5),
+  limit: Int = link.window,
+  demand: Int = 0,
+}
 
 fn PlainSender.in_air(self) -> Int { @frames.count(frame => frame.deadline is not none) }
 
@@ -33,6 +38,15 @@ fn PlainSender.oldest(self) -> Int {
 }
 
 fn PlainSender.next_header(edit self, now: Duration) -> Header? {
+  header = @choose_header(now)
+  @demand = @frames.count(frame => {
+    frame.tries > 0 and not frame.is_delivered and frame.request?.rows != 0
+  })
+
+  header
+}
+
+fn PlainSender.choose_header(edit self, now: Duration) -> Header? {
   for edit frame in @frames {
     if frame.deadline is some(deadline) and deadline <= now { frame.deadline = none }
   }
@@ -55,14 +69,13 @@ fn PlainSender.next_header(edit self, now: Duration) -> Header? {
 }
 
 fn PlainSender.hear(edit self, report: Report) {
-  in_air = @in_air()
   edit frame = @frames[report.serial]
   if frame.is_delivered { return }
 
   is_delivered = report.outcome is :decoded(_) | :delivered_earlier
   var is_first = false
   if report.attempt == u8.wrap(frame.tries - 1) and frame.request is none {
-    frame.deadline = none
+    was_in_air = frame.deadline.take() is not none
     if report.outcome is :needs_more(held) {
       frame.request = held
       if held.rows != frame.rows_sent { frame.can_teach = false }
@@ -75,7 +88,9 @@ fn PlainSender.hear(edit self, report: Report) {
     if report.outcome is :no_room {
       frame.request = Held { rows: 0, has_data: false }
       frame.can_teach = false
-      @limit = max(1, min(in_air - 1, @limit - 1))
+      @demand = max(@demand - 1, 1)
+      if was_in_air and @limit > 1 { @limit -= 1 }
+      @limit = min(@limit, @demand)
     }
   }
 
@@ -83,6 +98,7 @@ fn PlainSender.hear(edit self, report: Report) {
     frame.is_delivered = true
     frame.deadline = none
     if not frame.needed_buffer and @limit < link.window { @limit += 1 }
+    if not frame.needed_buffer and @demand < link.window { @demand += 1 }
   }
 
   for serial in 0..@frames.size {

@@ -25,6 +25,11 @@ pub type Sender {
   // frame needs a buffer, symbols that are spent on more frames than the pool holds are wasted.
   waiting: Size,
   max_waiting: Size,
+  // How many frames may have a buffer or be about to need one, whether or not they're waiting.
+  contenders: Size,
+  // How many there would be, had the sender been asked for more after each report. `max_waiting` is
+  // cut down to this, so it doesn't matter how many reports the caller hands over before it asks.
+  demand: Size,
 }
   claim every method { @settings == old @settings and identical(@code, old @code) }
 
@@ -61,6 +66,7 @@ pub type Sender {
   }
   claim @waiting == @frames.values().count(frame => frame.stage is :waiting_until(_))
   claim @max_waiting >= 1
+  claim @contenders == @frames.values().count(frame => frame.stage.contends())
 
   // Each frame counts toward the lead once at most.
   claim @lead.abs() + @frames.values().count(frame => frame.lead_at_first is none) <= @next_serial
@@ -80,6 +86,13 @@ type Pending {
 
 type Stage = unsent | waiting_until(Duration) | overdue | needs_more(Held)
 type Timer { serial: Serial, deadline: Duration }
+
+table Stage.contends(self) -> Bool {
+  :unsent                           => false
+  :waiting_until(_) or :overdue     => true
+  :needs_more(Held { rows: 0, .. }) => false
+  :needs_more(_)                    => true
+}
 
 // The modem has to carry the header intact or not at all, and sends the bits as they are, the
 // lowest of each byte first. A poll has no bits.
@@ -123,6 +136,8 @@ pub fn Sender.new(settings: Settings, timeout: Timeout) -> Sender {
     timers: Deque(),
     waiting: 0,
     max_waiting: settings.window,
+    contenders: 0,
+    demand: 0,
   }
 }
 
@@ -218,6 +233,7 @@ pub fn Sender.next_installment(edit self, now: Duration) -> Installment? {
   claim if result is none and not @is_idle() { @next_deadline() is some(due) and due > now }
 
   @expire_timers(now)
+  @demand = @contenders
   while @waiting < @max_waiting and @ready.pop(is_older) is some(serial) {
     decreases @ready.size
 
@@ -235,6 +251,11 @@ pub fn Sender.next_installment(edit self, now: Duration) -> Installment? {
     }
 
     rows = frame.outgoing.next_rows(@code, count, edit @codeword)
+    if not frame.stage.contends() {
+      @contenders += 1
+      @demand += 1
+    }
+
     deadline = now + @timeout
     frame.stage = :waiting_until(deadline)
     @timers.push_back(Timer { serial, deadline })
@@ -312,14 +333,27 @@ pub fn Sender.hear_report(edit self, message: [u8]) fails BadReport {
   was_waiting = frame.stage is :waiting_until(_)
   match report.outcome {
     :decoded(_) | :delivered_earlier => {
-      if not frame.uses_buffer { @max_waiting = min(@max_waiting + 1, @settings.window) }
+      if not frame.uses_buffer {
+        @max_waiting = min(@max_waiting + 1, @settings.window)
+        @demand = min(@demand + 1, @settings.window)
+      }
+
+      if frame.stage.contends() { @contenders -= 1 }
       _ = @frames.swap_remove(report.serial)
     }
     :needs_more(_) | :no_room if not is_news => return
-    :needs_more(held) => frame.stage = :needs_more(held)
+    :needs_more(held) => {
+      frame.stage = :needs_more(held)
+      if held.rows == 0 { @contenders -= 1 }
+    }
     :no_room => {
       frame.stage = :needs_more(nothing_held)
-      @max_waiting = max(min(@max_waiting, @waiting) - 1, 1)
+      @contenders -= 1
+      @demand = max(@demand - 1, 1)
+
+      // An overdue frame has given up its place already, and another may have taken it.
+      places = if was_waiting { @max_waiting - 1 } else { @max_waiting }
+      @max_waiting = max(min(places, @demand), 1)
     }
   }
 
