@@ -167,3 +167,13 @@ test "jamming one installment in 100 adds at most 10% to the cost of a frame" {
   _ = hop.endure_jamming(20)
   expect hop.endure_jamming(40).cost() <= 9750
 }
+
+test "a 30 s outage costs under 2.5 million symbols, and the link is soon busy again" {
+  set_time_limit(120s)
+  var hop = settled_hop()
+  hop.options.loss = 1.0
+  expect hop.hold_steady(30, 6.0).symbols < 2_500_000
+
+  hop.options.loss = 0.0
+  expect hop.hold_steady(20, 6.0).frames >= 1263
+}

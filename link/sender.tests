@@ -186,3 +186,47 @@ test "a sender that's holding back still polls" {
   expect sender.next_header(0s)?.attempt == 1
   expect sender.next_header(1s)?.rows == 0
 }
+
+// Transmits all that it can at this time, and returns each installment's serial and kind.
+fn Sender.flush_at(edit self, now: Duration) -> Text {
+  var sent = List<Text>()
+  while @next_header(now) is some(header) {
+    kind = if header.rows == 0 { "poll" } else if header.first_row == 0 { "first" } else { "more" }
+    sent.push("{kind} {header.serial}")
+  }
+
+  sent.join(", ")
+}
+
+test "after three timeouts of silence only the oldest frame is polled, until a report is accepted" {
+  settings = Settings { ..link, window: 8 }
+  var sender = Sender.new(settings, 1s)
+  for _ in 0..3 { _ = sender.send("early") }
+  expect sender.flush_at(0s) == "first 0, first 1, first 2"
+  for now in [1s, 2s] { expect sender.flush_at(now) == "poll 0, poll 1, poll 2" }
+  expect sender.flush_at(3s) == "poll 0"
+
+  expect sender.send("late") == 3
+  expect sender.flush_at(3500ms) == "" and sender.next_deadline() == 4s
+  expect sender.flush_at(4s) == "poll 0"
+
+  report =
+    write_report(settings, Report { serial: 0, attempt: 0, outcome: :needs_more(nothing_held) })
+  var damaged = copy report
+  damaged[4] ^= 1
+  expect sender.hear_report(damaged) fails BadReport {}
+  expect sender.flush_at(4500ms) == ""
+
+  sender.hear_report(report)
+  expect sender.flush_at(4600ms) == "more 0, poll 1, poll 2, first 3"
+}
+
+test "time spent idle is no silence" {
+  var sender = Sender.new(Settings { ..link, window: 8 }, 1s)
+  _ = sender.send("early")
+  expect sender.flush_at(0s) == "first 0"
+  sender.tell(0, 0, :decoded(1))
+
+  for _ in 0..3 { _ = sender.send("late") }
+  expect sender.flush_at(1h) == "first 1, first 2, first 3"
+}
