@@ -56,6 +56,33 @@ test "a run is the same however its time is cut up" {
   expect whole.run(7s, -3.0) == frames and whole.totals == sliced.totals
 }
 
+// The hop only asks its sender at a deadline, after a report, or when its modem comes free.
+test "an outage of any length costs one poll in each timeout, and loses no frame" (
+  start_ms: u8,
+  timeouts: u16,
+  seed: u8,
+) {
+  var hop = Hop.new(link, Options { loss: 0.1, buffers: 2, seed }), frames = List<Frame>()
+  for serial in 0..5 { _ = hop.send("frame {serial}") }
+  frames.append(hop.run(Int(start_ms) * 10ms, -3.0))
+
+  hop.options.loss = 1.0
+  for serial in 5..8 { _ = hop.send("frame {serial}") }
+  frames.append(hop.run(3s, -3.0))
+
+  // A round trip, the longest installment and 1 ms.
+  timeout = 560ms + 3512us + 1ms
+  before = hop.totals
+  expect hop.run(timeout * Int(timeouts), -3.0).is_empty()
+  expect hop.totals.installments - before.installments == timeouts
+  expect hop.totals.symbols - before.symbols == 352 * Int(timeouts)
+
+  hop.options.loss = 0.1
+  frames.append(hop.run(10m, -3.0))
+  arrived = frames.sorted_by(frame => frame.serial).map(frame => frame.payload.utf8_lossy())
+  expect arrived == List.filled_by(8, serial => "frame {serial}") and hop.sender.is_idle()
+}
+
 // Keeps the link busy for some seconds, and returns how many installments each frame took.
 fn Hop.work(edit self, seconds: Int, snr_db: F64) -> F64 {
   before = @totals

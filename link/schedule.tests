@@ -29,6 +29,8 @@ type PlainSender {
   pace: Pace = Pace.new(5),
   limit: Int = link.window,
   demand: Int = 0,
+  // When each installment or poll was handed out, since a report was last accepted.
+  unanswered: List<Duration> = [],
 }
 
 fn PlainSender.in_air(self) -> Int { @frames.count(frame => frame.deadline is not none) }
@@ -39,6 +41,7 @@ fn PlainSender.oldest(self) -> Int {
 
 fn PlainSender.next_header(edit self, now: Duration) -> Header? {
   header = @choose_header(now)
+  if header is not none { @unanswered.push(now) }
   @demand = @frames.count(frame => {
     frame.tries > 0 and not frame.is_delivered and frame.request?.rows != 0
   })
@@ -49,6 +52,16 @@ fn PlainSender.next_header(edit self, now: Duration) -> Header? {
 fn PlainSender.choose_header(edit self, now: Duration) -> Header? {
   for edit frame in @frames {
     if frame.deadline is some(deadline) and deadline <= now { frame.deadline = none }
+  }
+
+  if @unanswered.first() is some(start) and now - start >= timeout * 3 {
+    if @unanswered.any(sent_at => now - sent_at < timeout) { return none }
+
+    serial = @oldest()
+    edit frame = @frames[serial]
+    frame.deadline = now + timeout
+    first_row = u16(frame.rows_sent % 25)
+    return Header { serial, attempt: u8.wrap(frame.tries - 1), first_row, rows: 0 }
   }
 
   if @in_air() >= @limit { return none }
@@ -69,6 +82,7 @@ fn PlainSender.choose_header(edit self, now: Duration) -> Header? {
 }
 
 fn PlainSender.hear(edit self, report: Report) {
+  @unanswered.clear()
   edit frame = @frames[report.serial]
   if frame.is_delivered { return }
 
@@ -126,7 +140,9 @@ fn PlainSender.any_report(self, edit rng: random.Rng) -> Report? {
 
 test "the sender agrees with a plain one, whatever it's told" (seed: u16) {
   var sender = Sender.new(link, timeout), plain = PlainSender {}, rng = random.new(seed), now = 0s
-  for _ in 0..400 {
+  for step in 0..700 {
+    // For 300 of the steps, nearly every report is rejected.
+    is_outage = 200 <= step < 500
     match rng.below(10) {
       0 => now += 1s
       1..=2 => if sender.has_room() {
@@ -137,6 +153,13 @@ test "the sender agrees with a plain one, whatever it's told" (seed: u16) {
         sent = sender.next_installment(now)
         header = if sent is some(next) { read_header(link, next.header, 0) } else { none }
         expect header == plain.next_header(now) and sent?.serial == header?.serial
+      }
+      7..=9 if is_outage and rng.chance(0.98) => {
+        // It's about a frame that hasn't gone out if there is one, or else for another session.
+        unsent = plain.frames.find_where(frame => frame.tries == 0)
+        settings = if unsent is none { Settings { ..link, session: 4 } } else { link }
+        report = Report { serial: unsent else 0, attempt: 0, outcome: :decoded(1) }
+        expect sender.hear_report(write_report(settings, report)) fails _
       }
       else => if plain.any_report(edit rng) is some(report) {
         sender.hear_report(write_report(link, report))
