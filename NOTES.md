@@ -1,7 +1,7 @@
 # Notes
 
 ## Open questions
-- **Should the sender go quiet in an outage?** When nothing gets through, it sends its whole window, and then polls every frame once in each timeout. With the default settings at a million symbols a second, a 30 s outage costs 23 million symbols or more. Backing off would save most of them, and make recovery slower.
+None.
 
 ## Rules that must always hold
 1. No frame is delivered twice.
@@ -9,7 +9,8 @@
 3. Evidence from different frames is never combined, even when frame numbers wrap.
 4. No bit of a frame is repeated while any of its parity is unsent.
 5. The pool of confidence buffers never grows.
-6. No frame is given up on. The sender keeps it until it hears that it was delivered, and the oldest frame can always get a buffer.
+6. No frame is given up on, however long an outage lasts. The sender keeps it until it hears that it was delivered, and the oldest frame can always get a buffer.
+7. A quiet sender hands out at most one poll in each timeout, and no bits.
 
 ## Other rules
 - A first installment has all of the data and at least 256 bits of parity, but never all of the parity. A new sender starts at a code rate of one half, or lower if `max_payload` is 16 or less.
@@ -19,7 +20,10 @@
 - A frame whose first installment was lost, or found no buffer, is rebuilt from parity. Its data isn't sent again while any parity is unsent.
 - A copy of an installment that's already in its frame's buffer adds nothing, if it's one of that frame's latest 128. Attempt numbers wrap at 256, so an older copy is counted again, and can cost one extra try.
 - The oldest frame that has something to send goes first.
-- If a report is overdue, the sender polls with a bare header, once in each timeout, for as long as it takes. A poll counts as a frame in the air, so it may have to wait its turn.
+- If a report is overdue, the sender polls with a bare header, once in each timeout, until it goes quiet. A poll counts as a frame in the air, so it may have to wait its turn.
+- A silence starts with the first installment or poll that the sender hands out after it last accepted a report, or after it was made. So time spent idle is no silence.
+- From the moment that a silence has lasted three timeouts, the sender is quiet. It hands out only polls for its oldest pending frame, each due one timeout after whatever it last handed out, for as long as it takes. It still queues frames while its window has room.
+- Any accepted report ends a silence at once, even a copy or one on a frame that's already settled. A rejected one doesn't.
 - When the pool is full, the newest undecoded frame loses its evidence. When the sender hears of that, it lowers its limit on frames in the air by one if that frame was still in the air, and cuts it to the demand, but never below one. It adds one back for each frame that's delivered without needing a buffer.
 - The demand is the number of frames that were in the air, overdue or holding a buffer when the sender was last asked for something to send. It's one less for each that has since found no room, and one more for each that was delivered without a buffer. So reports in a batch limit the link no more than they would one at a time.
 - A frame can't start until the one a window before it has been reported as delivered. A window is at most 32,767 frames, and a session at most 2^48 - 1, after which `send` panics.

@@ -7,6 +7,9 @@ import ./pace { Pace }
 import ./settings { Settings }
 import ./wire { Header, Held, Message, Outcome, read_header, read_report, write_header }
 
+// How many timeouts a silence lasts before the sender goes quiet.
+const patience = 3
+
 pub type Sender {
   settings: Settings,
   timeout: Duration,
@@ -30,6 +33,8 @@ pub type Sender {
   // How many there would be, had the sender been asked for more after each report. `max_waiting` is
   // cut down to this, so it doesn't matter how many reports the caller hands over before it asks.
   demand: Size,
+  // When the first installment or poll was handed out, of those since a report was last accepted.
+  silent_since: Duration?,
 }
   claim every method { @settings == old @settings and identical(@code, old @code) }
 
@@ -120,7 +125,8 @@ BadReport is Shown {
 pub type Timeout = Duration where it > 0s
 
 // If no report on an installment comes within `timeout`, the sender asks for one. Make it a little
-// longer than a round trip, including the time that it takes to send an installment.
+// longer than a round trip, including the time that it takes to send an installment. After three
+// timeouts with no report at all, it only polls for its oldest frame, once in each timeout.
 pub fn Sender.new(settings: Settings, timeout: Timeout) -> Sender {
   code = Code.new(rows_for(settings.max_payload))
   Sender {
@@ -138,6 +144,7 @@ pub fn Sender.new(settings: Settings, timeout: Timeout) -> Sender {
     max_waiting: settings.window,
     contenders: 0,
     demand: 0,
+    silent_since: none,
   }
 }
 
@@ -234,7 +241,11 @@ pub fn Sender.next_installment(edit self, now: Duration) -> Installment? {
 
   @expire_timers(now)
   @demand = @contenders
-  while @waiting < @max_waiting and @ready.pop(is_older) is some(serial) {
+
+  // With only one frame in the air, a quiet sender waits until its last timer has run out, and then
+  // starts again from its oldest frame, which by then is overdue.
+  limit = if @is_quiet(now) { 1 } else { @max_waiting }
+  while @waiting < limit and @ready.pop(is_older) is some(serial) {
     decreases @ready.size
 
     edit frame = @frames.get(serial) else continue
@@ -260,6 +271,7 @@ pub fn Sender.next_installment(edit self, now: Duration) -> Installment? {
     frame.stage = :waiting_until(deadline)
     @timers.push_back(Timer { serial, deadline })
     @waiting += 1
+    if @silent_since is none { @silent_since = now }
 
     header = Header {
       serial,
@@ -277,6 +289,10 @@ pub fn Sender.next_installment(edit self, now: Duration) -> Installment? {
 // After `next_installment` returns none, it has nothing more before this time, unless there's a new
 // frame or a report.
 pub fn Sender.next_deadline(self) -> Duration? { @timers.first()?.deadline }
+
+fn Sender.is_quiet(self, now: Duration) -> Bool {
+  @silent_since is some(start) and now - start >= @timeout * patience
+}
 
 fn Sender.expire_timers(edit self, now: Duration) {
   claim if @next_deadline() is some(due) { due > now }
@@ -322,8 +338,11 @@ pub fn Sender.hear_report(edit self, message: [u8]) fails BadReport {
   claim never panics
 
   report = read_report(@settings, message, @next_serial) else fail BadReport {}
+  if @frames.get(report.serial)?.stage is some(:unsent) { fail BadReport {} }
+
+  // Even a report that's out of date shows that the link is alive.
+  @silent_since = none
   edit frame = @frames.get(report.serial) else return
-  if frame.stage is :unsent { fail BadReport {} }
 
   // Each installment is only learned from and followed up once, however many reports there are on
   // it.
