@@ -35,6 +35,11 @@ pub type Sender {
   demand: Size,
   // When the first installment or poll was handed out, of those since a report was last accepted.
   silent_since: Duration?,
+  // During a silence: the frame that began it, the timer of what was handed out last, and the
+  // latest time that the caller has given since then.
+  first_unanswered: ProofOnly<Serial> = proof_only(0),
+  last_unanswered: ProofOnly<Timer> = proof_only(Timer { serial: 0, deadline: 0s }),
+  clock: ProofOnly<Duration> = proof_only(0s),
 }
   claim every method { @settings == old @settings and identical(@code, old @code) }
 
@@ -75,6 +80,21 @@ pub type Sender {
 
   // Each frame counts toward the lead once at most.
   claim @lead.abs() + @frames.values().count(frame => frame.lead_at_first is none) <= @next_serial
+
+  // These are why a quiet sender only polls, and not too soon. A silence began with the oldest
+  // frame that had something to send, and what went out last stays in the air until its deadline.
+  claim is_heap(@ready.items(), is_older)
+  claim if @silent_since is not none {
+    @is_pending(@first_unanswered) and every serial, frame in @frames {
+      serial > @first_unanswered or frame.stage is :waiting_until(_) | :overdue
+    }
+  }
+  claim if @silent_since is not none and @clock < @last_unanswered.deadline {
+    @frames.get(@last_unanswered.serial)?.stage == :waiting_until(@last_unanswered.deadline)
+  }
+  claim every pub method except [next_installment, hear_report] {
+    (@silent_since, @last_unanswered, @clock) == old (@silent_since, @last_unanswered, @clock)
+  }
 
 type Pending {
   outgoing: Outgoing,
@@ -239,16 +259,45 @@ pub fn Sender.next_installment(edit self, now: Duration) -> Installment? {
   // While any frame is pending, there's either something to send or a time to ask again.
   claim if result is none and not @is_idle() { @next_deadline() is some(due) and due > now }
 
+  // A silence starts with the first thing that's handed out. Once it has lasted three timeouts,
+  // there are only polls for the oldest frame, each at least a timeout after what went before.
+  claim @silent_since
+    == if result is none { old @silent_since } else { (old @silent_since) else now }
+  claim @last_unanswered.deadline
+    == if result is none { (old @last_unanswered).deadline } else { now + @timeout }
+  claim if result is some(sent)
+      and (old @silent_since) is some(start)
+      and now - start >= @timeout * 3 {
+    sent.bits.is_empty()
+      and (every serial, _ in @frames { sent.serial <= serial })
+      and max(now, old @clock) >= (old @last_unanswered).deadline
+  }
+
+  // So unless the caller's clock has gone back, that `max` is `now`.
+  claim @clock == if result is none { max(now, old @clock) } else { now }
+
   @expire_timers(now)
   @demand = @contenders
 
   // With only one frame in the air, a quiet sender waits until its last timer has run out, and then
   // starts again from its oldest frame, which by then is overdue.
   limit = if @is_quiet(now) { 1 } else { @max_waiting }
+  prove limit >= 1
+  prove if @waiting == 0 {
+    every _, frame in @frames { frame.stage is not :waiting_until(_) }
+  }
+
+  prove if @waiting == 0 and @silent_since is not none { @clock >= @last_unanswered.deadline }
+  prove if @waiting > 0 { @timers.size > 0 }
   while @waiting < limit and @ready.pop(is_older) is some(serial) {
     decreases @ready.size
 
+    prove if @waiting == 0 {
+      every other, _ in @frames { serial <= other }
+    }
+
     edit frame = @frames.get(serial) else continue
+    prove if @waiting == 0 and @silent_since is not none { frame.stage is :overdue }
     count = match frame.stage {
       :unsent => @pace.first_rows()
       :needs_more(held) => {
@@ -271,7 +320,13 @@ pub fn Sender.next_installment(edit self, now: Duration) -> Installment? {
     frame.stage = :waiting_until(deadline)
     @timers.push_back(Timer { serial, deadline })
     @waiting += 1
-    if @silent_since is none { @silent_since = now }
+    if @silent_since is none {
+      @silent_since = now
+      @first_unanswered = proof_only(serial)
+    }
+
+    @last_unanswered = proof_only(Timer { serial, deadline })
+    @clock = proof_only(now)
 
     header = Header {
       serial,
@@ -296,11 +351,13 @@ fn Sender.is_quiet(self, now: Duration) -> Bool {
 
 fn Sender.expire_timers(edit self, now: Duration) {
   claim if @next_deadline() is some(due) { due > now }
+  claim @clock == max(now, old @clock)
   claim every serial: Serial {
     identical(@frames.get(serial)?.outgoing, (old @frames).get(serial)?.outgoing)
       and @frames.get(serial)?.attempt == (old @frames).get(serial)?.attempt
   }
 
+  @clock = proof_only(max(now, @clock))
   while @timers.first() is some(timer) and timer.deadline <= now {
     decreases @timers.size
 
@@ -334,7 +391,7 @@ pub fn Sender.hear_report(edit self, message: [u8]) fails BadReport {
   claim succeeds
     == (read_report(@settings, message, @next_serial) is some(report)
       and (old @frames).get(report.serial)?.outgoing.rows_sent != 0)
-  claim if fails { identical(self, old self) }
+  claim if fails { identical(self, old self) } else { @silent_since is none }
   claim never panics
 
   report = read_report(@settings, message, @next_serial) else fail BadReport {}
