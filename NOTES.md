@@ -25,6 +25,6 @@ None.
 - From the moment that a silence has lasted three timeouts, the sender is quiet. It hands out only polls for its oldest pending frame, each due one timeout after whatever it last handed out, for as long as it takes. It still queues frames while its window has room.
 - Any accepted report ends a silence at once, even a copy or one on a frame that's already settled. A rejected one doesn't.
 - When the pool is full, the newest undecoded frame loses its evidence. When the sender hears of that, it lowers its limit on frames in the air by one if that frame was still in the air, and cuts it to the demand, but never below one. It adds one back for each frame that's delivered without needing a buffer.
-- The demand is the number of frames that were in the air, overdue or holding a buffer when the sender was last asked for something to send. It's one less for each that has since found no room, and one more for each that was delivered without a buffer. So reports in a batch limit the link no more than they would one at a time.
+- The demand is the number of frames that were in the air, overdue or holding a buffer when the sender was last asked for something to send. It's one less for each that has since found no room, and one more for each that was delivered without a buffer. So a batch of reports sets much the same limit as it would one at a time.
 - A frame can't start until the one a window before it has been reported as delivered. A window is at most 32,767 frames, and a session at most 2^48 - 1, after which `send` panics.
 - A message is rejected if its frame is more than 32,767 from the newest that its reader knows of.
