@@ -11,6 +11,11 @@ None.
 5. The pool of confidence buffers never grows.
 6. No frame is given up on, however long an outage lasts. The sender keeps it until it hears that it was delivered, and the oldest frame can always get a buffer.
 7. A quiet sender hands out at most one poll in each timeout, and no bits.
+8. Every accepted packet comes out exactly once, unchanged and in order, however messages are lost, duplicated, delayed or reordered.
+9. No packet is confirmed before it has come out.
+10. The backlog never passes its limit.
+11. A receiver of packets never keeps more than a window of decoded frames and one unfinished packet.
+12. Every rule for frames, above or below, also holds on a link that carries packets.
 
 ## Other rules
 - A first installment has all of the data and at least 256 bits of parity, but never all of the parity. A new sender starts at a code rate of one half, or lower if `max_payload` is 16 or less.
@@ -28,3 +33,14 @@ None.
 - The demand is the number of frames that were in the air, overdue or holding a buffer when the sender was last asked for something to send. It's one less for each that has since found no room, and one more for each that was delivered without a buffer. So a batch of reports sets much the same limit as it would one at a time.
 - A frame can't start until the one a window before it has been reported as delivered. A window is at most 32,767 frames, and a session at most 2^48 - 1, after which `send` panics.
 - A message is rejected if its frame is more than 32,767 from the newest that its reader knows of.
+
+### Packets
+- The payloads of a link's frames, in order, are its packets with no gaps, each after its size in two little-endian bytes. Those two bytes count as the packet's, and may be split across frames too.
+- A packet is refused as too large if it's over 65,535 bytes or wouldn't fit an empty backlog, and otherwise as having no room if it would take the backlog over its limit. A refusal changes nothing.
+- A frame is filled when its first installment is handed out. It starts once it's due, as soon as a plain frame that was queued then could, so follow-ups and polls go first and never wait for the hold time.
+- A frame is due when the backlog would fill it, or when the oldest packet with bytes in the backlog was accepted at least the hold time ago. So the rest of a split packet doesn't start its wait again, and a backlog that's at a limit below the frame size still waits.
+- While no frame could start, the sender's deadline leaves out the hold time, since only a report or a timeout can change that.
+- A packet is confirmed once the frame with its last byte, and every earlier frame, has been reported as delivered.
+- A frame that decodes early is reported as delivered at once, and waits its turn without a buffer.
+- A receiver of packets rejects a frame that's a window or more past the first that it lacks. No sender starts one, unless a forged report has fooled it.
+- An end that carries packets and one that carries plain frames reject each other's messages, as ends with different settings do. For that, a link of packets flips a fixed set of its session's bits.
