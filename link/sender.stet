@@ -279,9 +279,7 @@ pub fn Sender.next_installment(edit self, now: Duration) -> Installment? {
   @expire_timers(now)
   @demand = @contenders
 
-  // With only one frame in the air, a quiet sender waits until its last timer has run out, and then
-  // starts again from its oldest frame, which by then is overdue.
-  limit = if @is_quiet(now) { 1 } else { @max_waiting }
+  limit = @limit_in_air(now)
   prove limit >= 1
   prove if @waiting == 0 {
     every _, frame in @frames { frame.stage is not :waiting_until(_) }
@@ -344,6 +342,17 @@ pub fn Sender.next_installment(edit self, now: Duration) -> Installment? {
 // After `next_installment` returns none, it has nothing more before this time, unless there's a new
 // frame or a report.
 pub fn Sender.next_deadline(self) -> Duration? { @timers.first()?.deadline }
+
+// After `next_installment(now)` returns none, whether it would start a frame that was queued now.
+internal fn Sender.could_start_frame(self, now: Duration) -> Bool {
+  @has_room() and @waiting < @limit_in_air(now)
+}
+
+// With only one frame in the air, a quiet sender waits until its last timer has run out, and then
+// starts again from its oldest frame, which by then is overdue.
+fn Sender.limit_in_air(self, now: Duration) -> Size {
+  if @is_quiet(now) { 1 } else { @max_waiting }
+}
 
 fn Sender.is_quiet(self, now: Duration) -> Bool {
   @silent_since is some(start) and now - start >= @timeout * patience

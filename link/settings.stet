@@ -15,3 +15,9 @@ pub data Settings {
   // How many frames may be under way at once. To keep the link busy, cover a few round trips.
   window: Window = 1024,
 }
+
+// The settings of the frames that carry a link's packets. With a session apart, an end for packets
+// and one for plain frames reject each other's messages, and never misread each other's payloads.
+internal fn Settings.for_packets(self) -> Settings {
+  Settings { ..self, session: @session ^ 0x9e37_79b9 }
+}

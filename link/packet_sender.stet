@@ -1,0 +1,99 @@
+// The sending end of a link that carries packets. It keeps them in a backlog, and only makes a
+// frame of them at the moment that its plain sender can start one.
+import ../coding/block { MaxPayload, Serial }
+import ./backlog { Backlog, PacketNumber, PacketRefused }
+import ./sender { BadReport, Installment, Sender, Timeout }
+import ./settings { Settings }
+
+pub type HoldTime = Duration where it >= 0s
+
+pub type PacketSender {
+  max_payload: MaxPayload,
+  hold: HoldTime,
+  frames: Sender,
+  backlog: Backlog,
+  // Whether no frame could have started, due or not, when the sender was last asked.
+  is_blocked: Bool = false,
+  // Each frame from the oldest that's pending, in order.
+  unconfirmed: Deque<Milestone> = Deque(),
+  confirmed_packets: PacketNumber = 0,
+}
+
+// How many packets have their last byte in this frame or an earlier one.
+type Milestone { serial: Serial, packets: PacketNumber }
+
+// `timeout` is as for `Sender.new`. The backlog never has more than `backlog_limit` bytes, and a
+// frame that isn't full waits for more until its oldest packet has waited for `hold`.
+pub fn PacketSender.new(
+  settings: Settings,
+  timeout: Timeout,
+  backlog_limit: Size,
+  hold: HoldTime = 0s,
+) -> PacketSender {
+  PacketSender {
+    max_payload: settings.max_payload,
+    hold,
+    frames: Sender.new(settings.for_packets(), timeout),
+    backlog: Backlog.new(backlog_limit),
+  }
+}
+
+// The bytes that no first installment has carried yet. Each packet adds its size and two more.
+pub fn PacketSender.backlog_size(self) -> Size { @backlog.size() }
+
+// How many packets are known to have come out. After a restart, send again from this number on.
+pub fn PacketSender.confirmed(self) -> PacketNumber { @confirmed_packets }
+
+// Whether the frame has started, and hasn't yet been reported as delivered.
+pub fn PacketSender.is_pending(self, serial: Serial) -> Bool { @frames.is_pending(serial) }
+
+pub fn PacketSender.is_idle(self) -> Bool { @backlog.size() == 0 and @frames.is_idle() }
+
+// The share of a first installment that's data, as the sender has learned it so far.
+pub fn PacketSender.code_rate(self) -> F64 { @frames.code_rate() }
+
+// Accepts the whole packet and returns the number that it will come out with, or changes nothing.
+pub fn PacketSender.offer(edit self, packet: [u8], now: Duration) -> PacketNumber
+    fails PacketRefused {
+  @backlog.add(packet, now)
+}
+
+// Returns what to transmit now, oldest frame first. Call it whenever the modem is free.
+pub fn PacketSender.next_installment(edit self, now: Duration) -> Installment? {
+  if @frames.next_installment(now) is some(installment) { return installment }
+
+  @is_blocked = not @frames.could_start_frame(now)
+  if @is_blocked or not @has_frame_due(now) { return none }
+
+  serial = @frames.send(@backlog.fill_frame(@max_payload)) catch e {
+    panic("the frame fits and could start, but {e}")
+  }
+
+  @unconfirmed.push_back(Milestone { serial, packets: @backlog.packed })
+  @frames.next_installment(now)
+}
+
+// After `next_installment` returns none, it has nothing more before this time, unless there's a new
+// packet or a report.
+pub fn PacketSender.next_deadline(self) -> Duration? {
+  // A blocked sender has to wait for a report or a timeout, so its hold time may be long over.
+  if @is_blocked { return @frames.next_deadline() }
+
+  hold_ends = @hold_ends() else return @frames.next_deadline()
+  min(hold_ends, @frames.next_deadline() else hold_ends)
+}
+
+fn PacketSender.has_frame_due(self, now: Duration) -> Bool {
+  @backlog.size() >= @max_payload or (@hold_ends() is some(end) and end <= now)
+}
+
+fn PacketSender.hold_ends(self) -> Duration? { (try @backlog.waiting_since()) + @hold }
+
+// Takes a report from the receiver, as `Sender.hear_report` does.
+pub fn PacketSender.hear_report(edit self, message: [u8]) fails BadReport {
+  @frames.hear_report(message)
+  while @unconfirmed.first() is some(oldest) and not @frames.is_pending(oldest.serial) {
+    @confirmed_packets = oldest.packets
+    _ = @unconfirmed.pop_front()
+  }
+}
