@@ -192,7 +192,9 @@ pub fn Receiver.receive(edit self, message: [u8], heard: [Confidence]) -> Recept
   Reception { ..@reply(header, :decoded(found.rounds)), frame }
 }
 
-fn Receiver.header_in(self, message: [u8]) -> Header? { read_header(@settings, message, @newest) }
+internal fn Receiver.header_in(self, message: [u8]) -> Header? {
+  read_header(@settings, message, @newest)
+}
 
 fn Receiver.id_of(self, serial: Serial) -> FrameId {
   FrameId { session: @settings.session, serial }

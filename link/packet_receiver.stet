@@ -1,0 +1,46 @@
+// The receiving end of a link that carries packets.
+import ../coding/block { Serial }
+import ../coding/confidence { Confidence }
+import ./pool { Capacity }
+import ./receiver { Receiver, Rejected }
+import ./settings { Settings, Window }
+import ./unpacker { Packet, Unpacker }
+import ./wire { Message }
+
+pub type PacketReceiver { window: Window, frames: Receiver, unpacker: Unpacker }
+
+// Always send the report back. The packets are all that can now come out, in order.
+pub data PacketReception { report: Message, packets: List<Packet> }
+
+// `buffers` is how many undecoded frames' evidence can be kept.
+pub fn PacketReceiver.new(settings: Settings, buffers: Capacity) -> PacketReceiver {
+  PacketReceiver {
+    window: settings.window,
+    frames: Receiver.new(settings.for_packets(), buffers),
+    unpacker: Unpacker.new(),
+  }
+}
+
+// Whether the frame has decoded, even if it's still waiting its turn.
+pub fn PacketReceiver.has_delivered(self, serial: Serial) -> Bool { @frames.has_delivered(serial) }
+
+// How many undecoded frames have evidence in the pool.
+pub fn PacketReceiver.buffers_in_use(self) -> Size { @frames.buffers_in_use() }
+
+// How many decoded frames are waiting for an earlier one.
+pub fn PacketReceiver.frames_waiting(self) -> Size { @unpacker.frames_waiting() }
+
+// Takes an installment, as `Receiver.receive` does.
+pub fn PacketReceiver.receive(edit self, message: [u8], heard: [Confidence]) -> PacketReception
+    fails Rejected {
+  // A plain receiver only checks the one frame that's a window earlier. That would let a sender
+  // that had been fooled into dropping a frame pile up later ones here without end.
+  if @frames.header_in(message) is some(header)
+      and header.serial >= @unpacker.next_frame + @window {
+    fail :outside_window
+  }
+
+  reception = @frames.receive(message, heard)
+  frame = reception.frame else return PacketReception { report: reception.report, packets: [] }
+  PacketReception { report: reception.report, packets: @unpacker.add(frame.serial, frame.payload) }
+}

@@ -1,0 +1,150 @@
+// Tests of the two ends of a link that carries packets.
+import random
+import ./channel { Channel }
+import ./harq {
+  Confidence, HoldTime, Installment, Packet, PacketReceiver, PacketReception, PacketSender,
+  Receiver, Sender, Settings,
+}
+
+const link = Settings { session: 1, max_payload: 100, window: 8 }
+
+type Ends {
+  sender: PacketSender,
+  receiver: PacketReceiver,
+  rng: random.Rng = random.new(1),
+  accepted: List<Packet> = [],
+}
+
+fn Ends.new(settings: Settings, hold: HoldTime = 0s) -> Ends {
+  Ends {
+    sender: PacketSender.new(settings, 1s, backlog_limit: 100_000, hold),
+    receiver: PacketReceiver.new(settings, 8),
+  }
+}
+
+fn Ends.offer(edit self, size: Size, now: Duration) {
+  payload = @rng.bytes(size)
+  expect @sender.offer(payload, now) == @accepted.size
+  @accepted.push(Packet { number: @accepted.size, payload })
+}
+
+fn Ends.next(edit self, now: Duration) -> Installment {
+  @sender.next_installment(now) else panic("the sender gave nothing")
+}
+
+fn Ends.expect_nothing(edit self, now: Duration, until: Duration) {
+  expect @sender.next_installment(now) is none
+  expect not @sender.is_idle() and @sender.next_deadline() == until
+}
+
+fn clearly(installment: Installment) -> List<Confidence> {
+  var channel = Channel.new(1)
+  channel.carry(installment.bits, 20.0)
+}
+
+fn Ends.land(edit self, installment: Installment) -> PacketReception {
+  @receiver.receive(installment.header, clearly(installment))
+}
+
+// Lands the installment and brings its report straight back. Returns what came out.
+fn Ends.deliver(edit self, installment: Installment) -> List<Packet> {
+  reception = @land(installment)
+  @sender.hear_report(reception.report)
+  reception.packets
+}
+
+// With a hold time of 50 ms, this sends three packets in two frames.
+fn Ends.send_three(edit self) -> (Installment, Installment) {
+  for now in [0ms, 10ms] {
+    @offer(40, now)
+    @expect_nothing(now, until: 50ms)
+  }
+
+  @offer(30, 20ms)
+  first = @next(20ms)
+  @expect_nothing(20ms, until: 70ms)
+  expect @sender.backlog_size() == 16
+
+  second = @next(70ms)
+  expect first.serial == 0 and second.serial == 1
+  (first, second)
+}
+
+test "a frame starts when it's full, or when its oldest packet has waited for the hold time" {
+  var ends = Ends.new(link, hold: 50ms)
+  (first, second) = ends.send_three()
+  expect ends.deliver(first) == ends.accepted[..2] and ends.sender.confirmed() == 2
+  expect ends.deliver(second) == ends.accepted[2..] and ends.sender.confirmed() == 3
+  expect ends.sender.is_idle()
+}
+
+test "a frame that decodes early is reported at once, and waits its turn without a buffer" {
+  var ends = Ends.new(link, hold: 50ms)
+  (first, second) = ends.send_three()
+  expect ends.deliver(second).is_empty() and ends.receiver.buffers_in_use() == 0
+  expect not ends.sender.is_pending(1) and ends.sender.confirmed() == 0
+
+  expect ends.deliver(first) == ends.accepted and ends.sender.confirmed() == 3
+  for again in [first, second] { expect ends.deliver(again).is_empty() }
+}
+
+test "a packet of any size gets through any frame size and window, whole and with its last frame" {
+  (max_payload, window, size, frames) =
+    each((100, 1, 1000, 11), (1024, 8, 65_535, 65), (1, 8, 0, 2))
+  var ends = Ends.new(Settings { ..link, max_payload, window })
+  expect ends.sender.offer(List.filled(65_536, u8(0)), 0s) fails :too_large
+  ends.offer(size, 0s)
+  for serial in 0..frames {
+    installment = ends.next(0s)
+    expect installment.serial == serial
+    if window == 1 { ends.expect_nothing(0s, until: 1s) }
+    expect ends.deliver(installment) == ends.accepted[..if serial == frames - 1 { 1 } else { 0 }]
+  }
+
+  expect ends.sender.is_idle() and ends.sender.confirmed() == 1
+}
+
+test "packets that wait for a quiet sender share a frame" {
+  var ends = Ends.new(link)
+  ends.offer(10, 0s)
+  _ = ends.next(0s)
+  for now in [1s, 2s, 3s] { expect ends.next(now).bits.is_empty() }
+  for tenths in 31..=38 {
+    ends.offer(10, tenths * 100ms)
+    ends.expect_nothing(tenths * 100ms, until: 4s)
+  }
+
+  poll = ends.next(4s)
+  expect poll.bits.is_empty() and ends.deliver(poll).is_empty()
+
+  parity = ends.next(4600ms)
+  fresh = ends.next(4600ms)
+  expect parity.serial == 0 and not parity.bits.is_empty() and fresh.serial == 1
+  expect ends.sender.next_installment(4600ms) is none and ends.sender.backlog_size() == 0
+  expect ends.deliver(parity) == ends.accepted[..1] and ends.deliver(fresh) == ends.accepted[1..]
+}
+
+test "an end for packets and one for plain frames reject each other's installments" {
+  var ends = Ends.new(link)
+  var plain_sender = Sender.new(link, 1s)
+  var plain_receiver = Receiver.new(link, 1)
+  _ = plain_sender.send("frame")
+  plain = plain_sender.next_installment(0s) else panic("the sender gave nothing")
+  expect ends.land(plain) fails :bad_header
+
+  ends.offer(10, 0s)
+  installment = ends.next(0s)
+  expect plain_receiver.receive(installment.header, clearly(installment)) fails :bad_header
+}
+
+test "a sender that was fooled into dropping a frame can't pile up more than a window behind it" {
+  var ends = Ends.new(link)
+  ends.offer(2000, 0s)
+
+  // Another receiver gets frame 0, and answers for it.
+  var impostor = copy ends
+  ends.sender.hear_report(impostor.land(ends.next(0s)).report)
+  for _ in 1..8 { expect ends.deliver(ends.next(0s)).is_empty() }
+  for _ in 8..16 { expect ends.land(ends.next(0s)) fails :outside_window }
+  expect ends.receiver.frames_waiting() == 7
+}
