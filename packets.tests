@@ -2,7 +2,7 @@
 import random
 import ./channel { Channel }
 import ./harq {
-  Confidence, HoldTime, Installment, Packet, PacketReceiver, PacketReception, PacketSender,
+  Confidence, HoldTime, Installment, Message, Packet, PacketReceiver, PacketReception, PacketSender,
   Receiver, Sender, Settings,
 }
 
@@ -147,4 +147,68 @@ test "a sender that was fooled into dropping a frame can't pile up more than a w
   for _ in 1..8 { expect ends.deliver(ends.next(0s)).is_empty() }
   for _ in 8..16 { expect ends.land(ends.next(0s)) fails :outside_window }
   expect ends.receiver.frames_waiting() == 7
+}
+
+// Both ends, and every message that they've written, so any can be lost, duplicated or overtaken.
+type World {
+  ends: Ends,
+  settings: Settings,
+  channel: Channel = Channel.new(2),
+  now: Duration = 0s,
+  installments: List<Installment> = [],
+  reports: List<Message> = [],
+  received: List<Packet> = [],
+}
+
+fn World.arrive(edit self, installment: Installment, snr_db: F64) -> Message {
+  reception = @ends.receiver.receive(installment.header, @channel.carry(installment.bits, snr_db))
+  @received.append(reception.packets)
+  @reports.push(reception.report)
+  reception.report
+}
+
+fn World.take_any_step(edit self, edit rng: random.Rng) {
+  match rng.below(12) {
+    0 => @ends.offer(rng.below(if rng.chance(0.8) { 4 } else { 30 }), @now)
+    1 => @now += 300ms
+    2..=4 => if @ends.sender.next_installment(@now) is some(sent) { @installments.push(sent) }
+    5..=8 => if rng.choice(@installments.last_items(5)) is some(installment) {
+      _ = @arrive(installment, [10.0, 10.0, -2.0, -40.0][rng.below(4)])
+    }
+    9 => if rng.choice(@installments) is some(straggler) { _ = @arrive(straggler, 10.0) }
+    10 => if rng.choice(@reports.last_items(5)) is some(report) { @ends.sender.hear_report(report) }
+    else => if rng.choice(@reports) is some(straggler) { @ends.sender.hear_report(straggler) }
+  }
+}
+
+fn World.expect_no_harm(self) {
+  expect @ends.accepted.starts_with(@received)
+  expect @ends.sender.confirmed() <= @received.size
+  expect @ends.receiver.frames_waiting() < @settings.window
+}
+
+test "whatever the link does, each packet comes out once, unchanged and in order" (seed: u8) {
+  var rng = random.new(seed)
+  settings = Settings { ..link, max_payload: 1 + rng.below(16), window: 1 + rng.below(5) }
+  var world = World { ends: Ends.new(settings, hold: rng.below(3) * 400ms), settings }
+  for _ in 0..300 {
+    world.take_any_step(edit rng)
+    world.expect_no_harm()
+  }
+
+  // Now nothing is lost, and the sender is only asked after a report or at its deadline.
+  while not world.ends.sender.is_idle() {
+    if world.ends.sender.next_installment(world.now) is some(installment) {
+      world.ends.sender.hear_report(world.arrive(installment, 10.0))
+      world.expect_no_harm()
+    } else {
+      deadline = world.ends.sender.next_deadline() else panic("the sender has stalled")
+      expect deadline > world.now
+      world.now = deadline
+    }
+  }
+
+  expect world.received == world.ends.accepted
+  expect world.ends.sender.confirmed() == world.received.size
+  expect world.ends.receiver.frames_waiting() == 0 and world.ends.receiver.buffers_in_use() == 0
 }
