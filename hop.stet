@@ -37,31 +37,18 @@ pub data Totals {
 }
 
 pub type Hop {
-  options: Options,
   pub readonly sender: Sender,
   pub readonly receiver: Receiver,
   pub readonly now: Duration = 0s,
   pub readonly totals: Totals = Totals {},
-  channel: Channel,
-  losses: random.Rng,
-  modem_free_at: Duration = 0s,
-  // What's in the air, in order of arrival.
-  bursts: Deque<Burst> = Deque(),
-  replies: Deque<Reply> = Deque(),
+  air: Air,
 }
 
-type Burst { arrival: Duration, header: Message, heard: List<Confidence> }
-type Reply { arrival: Duration, report: Message }
-
 pub fn Hop.new(settings: Settings, options: Options = Options {}) -> Hop {
-  // An installment is at most five times its block, which is at most 15 bytes more than a payload.
-  longest = airtime(options, 5 * 8 * (settings.max_payload + 15) + options.header_symbols)
   Hop {
-    options,
-    sender: Sender.new(settings, options.delay * 2 + longest + 1ms),
+    sender: Sender.new(settings, timeout_for(settings, options)),
     receiver: Receiver.new(settings, options.buffers),
-    channel: Channel.new(options.seed),
-    losses: random.stream(options.seed, 1),
+    air: Air.new(options),
   }
 }
 
@@ -74,28 +61,67 @@ pub fn Hop.run(edit self, time: Delay, snr_db: F64) -> List<Frame> {
   end = @now + time
   var frames = List<Frame>()
   while @now < end {
-    @land_bursts(edit frames)
-    @land_replies()
+    while @air.land_burst(@now) is some(burst) { @receive(burst, edit frames) }
 
-    // If headers are free, a poll takes no time.
-    while @modem_free_at <= @now and @sender.next_installment(@now) is some(installment) {
-      @transmit(installment, snr_db)
+    // A report on a poll can be rejected as out of date, once a large window has moved on.
+    while @air.land_report(@now) is some(report) {
+      @sender.hear_report(report) catch _ {}
     }
 
-    sender_at = if @modem_free_at > @now { some(@modem_free_at) } else { @sender.next_deadline() }
-    events = [sender_at, @bursts.first()?.arrival, @replies.first()?.arrival]
-    @now = end
-    for event in events { @now = min(@now, event else end) }
+    // If headers are free, a poll takes no time.
+    while @air.modem_free_at <= @now and @sender.next_installment(@now) is some(installment) {
+      @air.transmit(installment, @now, snr_db, edit @totals)
+    }
+
+    @now = @air.next_event(@now, @sender.next_deadline(), end)
   }
 
   frames
 }
 
-fn Hop.transmit(edit self, installment: Installment, snr_db: F64) {
+fn Hop.receive(edit self, burst: Burst, edit frames: List<Frame>) {
+  reception = @receiver.receive(burst.header, burst.heard) catch e {
+    panic("the hop never damages or reorders an installment, but {e}")
+  }
+
+  @totals.most_buffers_in_use = max(@totals.most_buffers_in_use, @receiver.buffers_in_use())
+  @air.send_back(reception.report, @now)
+  if reception.frame is some(frame) {
+    @totals.frames += 1
+    @totals.payload_bytes += frame.payload.size
+    frames.push(frame)
+  }
+}
+
+// All that lies between the two ends.
+type Air {
+  options: Options,
+  channel: Channel,
+  losses: random.Rng,
+  modem_free_at: Duration = 0s,
+  // What's on its way, in order of arrival.
+  bursts: Deque<Burst> = Deque(),
+  replies: Deque<Reply> = Deque(),
+}
+
+type Burst { arrival: Duration, header: Message, heard: List<Confidence> }
+type Reply { arrival: Duration, report: Message }
+
+fn Air.new(options: Options) -> Air {
+  Air { options, channel: Channel.new(options.seed), losses: random.stream(options.seed, 1) }
+}
+
+fn Air.transmit(
+  edit self,
+  installment: Installment,
+  now: Duration,
+  snr_db: F64,
+  edit totals: Totals,
+) {
   symbols = installment.bits.size * 8 + @options.header_symbols
-  @totals.symbols += symbols
-  @totals.installments += 1
-  @modem_free_at = @now + airtime(@options, symbols)
+  totals.symbols += symbols
+  totals.installments += 1
+  @modem_free_at = now + airtime(@options, symbols)
   if @losses.chance(@options.loss) { return }
 
   @bursts.push_back(Burst {
@@ -105,33 +131,35 @@ fn Hop.transmit(edit self, installment: Installment, snr_db: F64) {
   })
 }
 
-fn Hop.land_bursts(edit self, edit frames: List<Frame>) {
-  while @bursts.first() is some(next)
-      and next.arrival <= @now
-      and @bursts.pop_front() is some(burst) {
-    reception = @receiver.receive(burst.header, burst.heard) catch e {
-      panic("the hop never damages or reorders an installment, but {e}")
-    }
-
-    @totals.most_buffers_in_use = max(@totals.most_buffers_in_use, @receiver.buffers_in_use())
-    if not @losses.chance(@options.loss) {
-      @replies.push_back(Reply { arrival: @now + @options.delay, report: reception.report })
-    }
-
-    if reception.frame is some(frame) {
-      @totals.frames += 1
-      @totals.payload_bytes += frame.payload.size
-      frames.push(frame)
-    }
+fn Air.send_back(edit self, report: Message, now: Duration) {
+  if not @losses.chance(@options.loss) {
+    @replies.push_back(Reply { arrival: now + @options.delay, report })
   }
 }
 
-fn Hop.land_replies(edit self) {
-  while @replies.first() is some(reply) and reply.arrival <= @now {
-    // A report on a poll can be rejected as out of date, once a large window has moved on.
-    @sender.hear_report(reply.report) catch _ {}
-    _ = @replies.pop_front()
+fn Air.land_burst(edit self, now: Duration) -> Burst? {
+  if (try @bursts.first()).arrival <= now { @bursts.pop_front() } else { none }
+}
+
+fn Air.land_report(edit self, now: Duration) -> Message? {
+  if (try @replies.first()).arrival <= now { @replies.pop_front()?.report } else { none }
+}
+
+// When something next arrives or the sender should next be asked, or `end` if that's sooner.
+fn Air.next_event(self, now: Duration, deadline: Duration?, end: Duration) -> Duration {
+  sender_at = if @modem_free_at > now { some(@modem_free_at) } else { deadline }
+  var next = end
+  for event in [sender_at, @bursts.first()?.arrival, @replies.first()?.arrival] {
+    next = min(next, event else end)
   }
+
+  next
+}
+
+fn timeout_for(settings: Settings, options: Options) -> Duration {
+  // An installment is at most five times its block, which is at most 15 bytes more than a payload.
+  longest = airtime(options, 5 * 8 * (settings.max_payload + 15) + options.header_symbols)
+  options.delay * 2 + longest + 1ms
 }
 
 fn airtime(options: Options, symbols: Int) -> Duration {
