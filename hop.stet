@@ -6,7 +6,8 @@ pub module
 import random
 import ./channel { Channel }
 import ./harq {
-  Capacity, Confidence, Frame, Installment, Message, Receiver, Refused, Sender, Serial, Settings,
+  Capacity, Confidence, Frame, HoldTime, Installment, Message, Packet, PacketNumber, PacketReceiver,
+  PacketRefused, PacketSender, Receiver, Refused, Sender, Serial, Settings,
 }
 
 pub type SymbolRate = Int where it >= 1
@@ -32,6 +33,7 @@ pub data Totals {
   // This counts polls too.
   installments: Int = 0,
   frames: Int = 0,
+  // On a PacketHop, these are the bytes of the packets that have come out.
   payload_bytes: Int = 0,
   most_buffers_in_use: Int = 0,
 }
@@ -93,6 +95,67 @@ fn Hop.receive(edit self, burst: Burst, edit frames: List<Frame>) {
   }
 }
 
+// The same hop, with ends that carry packets.
+pub type PacketHop {
+  pub readonly sender: PacketSender,
+  pub readonly receiver: PacketReceiver,
+  pub readonly now: Duration = 0s,
+  pub readonly totals: Totals = Totals {},
+  air: Air,
+}
+
+// `backlog_limit` and `hold` are as for `PacketSender.new`.
+pub fn PacketHop.new(
+  settings: Settings,
+  backlog_limit: Size,
+  hold: HoldTime = 0s,
+  options: Options = Options {},
+) -> PacketHop {
+  PacketHop {
+    sender: PacketSender.new(settings, timeout_for(settings, options), backlog_limit, hold),
+    receiver: PacketReceiver.new(settings, options.buffers),
+    air: Air.new(options),
+  }
+}
+
+// Offers a packet at the hop's own time, as `PacketSender.offer` does.
+pub fn PacketHop.offer(edit self, packet: [u8]) -> PacketNumber fails PacketRefused {
+  @sender.offer(packet, @now)
+}
+
+// Lets some time pass, as `Hop.run` does, and returns the packets that came out.
+pub fn PacketHop.run(edit self, time: Delay, snr_db: F64) -> List<Packet> {
+  end = @now + time
+  var packets = List<Packet>()
+  while @now < end {
+    while @air.land_burst(@now) is some(burst) { packets.append(@receive(burst)) }
+    while @air.land_report(@now) is some(report) {
+      @sender.hear_report(report) catch _ {}
+    }
+
+    while @air.modem_free_at <= @now and @sender.next_installment(@now) is some(installment) {
+      @air.transmit(installment, @now, snr_db, edit @totals)
+    }
+
+    @now = @air.next_event(@now, @sender.next_deadline(), end)
+  }
+
+  packets
+}
+
+fn PacketHop.receive(edit self, burst: Burst) -> List<Packet> {
+  was_delivered = @receiver.has_delivered(burst.serial)
+  reception = @receiver.receive(burst.header, burst.heard) catch e {
+    panic("the hop never damages or reorders an installment, but {e}")
+  }
+
+  @totals.most_buffers_in_use = max(@totals.most_buffers_in_use, @receiver.buffers_in_use())
+  @air.send_back(reception.report, @now)
+  if not was_delivered and @receiver.has_delivered(burst.serial) { @totals.frames += 1 }
+  @totals.payload_bytes += reception.packets.sum(packet => packet.payload.size)
+  reception.packets
+}
+
 // All that lies between the two ends.
 type Air {
   options: Options,
@@ -104,7 +167,7 @@ type Air {
   replies: Deque<Reply> = Deque(),
 }
 
-type Burst { arrival: Duration, header: Message, heard: List<Confidence> }
+type Burst { arrival: Duration, serial: Serial, header: Message, heard: List<Confidence> }
 type Reply { arrival: Duration, report: Message }
 
 fn Air.new(options: Options) -> Air {
@@ -126,6 +189,7 @@ fn Air.transmit(
 
   @bursts.push_back(Burst {
     arrival: @modem_free_at + @options.delay,
+    serial: installment.serial,
     header: installment.header,
     heard: @channel.carry(installment.bits, snr_db),
   })

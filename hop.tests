@@ -83,6 +83,45 @@ test "an outage of any length costs one poll in each timeout, and loses no frame
   expect arrived == List.filled_by(8, serial => "frame {serial}") and hop.sender.is_idle()
 }
 
+test "packets take the hold time, their frame's airtime and the delay to arrive" {
+  options = Options { symbols_per_second: 1000, header_symbols: 48, delay: 1s }
+  var hop = PacketHop.new(link, backlog_limit: 100, hold: 500ms, options)
+  _ = hop.run(1h, 10.0)
+  expect hop.offer("hello") == 0 and hop.run(499ms, 10.0).is_empty() and hop.offer("") == 1
+
+  expect hop.run(2200ms, 10.0).is_empty()
+  expect hop.run(2ms, 10.0)
+    == [Packet { number: 0, payload: copy "hello".bytes }, Packet { number: 1, payload: [] }]
+  expect hop.run(998ms, 10.0).is_empty() and hop.sender.confirmed() == 0
+  expect hop.run(1h, 10.0).is_empty() and hop.sender.confirmed() == 2 and hop.sender.is_idle()
+  expect hop.totals == Totals { symbols: 1200, installments: 1, frames: 1, payload_bytes: 5 }
+}
+
+test "a run with packets is the same however its time is cut up" {
+  options = Options {
+    symbols_per_second: each(2000, 1_000_000),
+    loss: each(0.0, 0.5, 1.0),
+    buffers: 2,
+  }
+
+  hold = each(0s, 100ms, 2s)
+  var whole = PacketHop.new(Settings { ..link, window: 2 }, 1000, hold, options)
+  var sliced = copy whole
+  for size in [10, 200, 0, 30] {
+    _ = whole.offer("x".repeat(size))
+    _ = sliced.offer("x".repeat(size))
+    var packets = List<Packet>()
+    for _ in 0..400 { packets.append(sliced.run(7ms, -3.0)) }
+    expect whole.run(2800ms, -3.0) == packets and whole.totals == sliced.totals
+  }
+}
+
+test "a hop of packets counts each frame once, though lost reports bring polls for it" {
+  var hop = PacketHop.new(link, 10_000, options: Options { loss: 0.3 })
+  _ = hop.offer("x".repeat(20 * 64 - 2))
+  expect hop.run(1h, 10.0).size == 1 and hop.totals.frames == 20 and hop.totals.installments > 30
+}
+
 // Keeps the link busy for some seconds, and returns how many installments each frame took.
 fn Hop.work(edit self, seconds: Int, snr_db: F64) -> F64 {
   before = @totals
