@@ -19,6 +19,7 @@ import ./link/pool
 import ./link/receiver
 import ./link/sender
 import ./link/settings
+import ./link/stream
 import ./link/unpacker
 import ./link/wire
 
@@ -44,7 +45,7 @@ pub type Rejected = receiver.Rejected
 
 pub type PacketSender = packet_sender.PacketSender
 pub type HoldTime = packet_sender.HoldTime
-pub type PacketNumber = backlog.PacketNumber
+pub type PacketNumber = stream.PacketNumber
 pub type PacketRefused = backlog.PacketRefused
 
 pub type PacketReceiver = packet_receiver.PacketReceiver

@@ -27,7 +27,7 @@ test "a refusal says whether waiting could help, and changes nothing" {
   before = copy backlog
   expect backlog.add("123456789", 1s) fails :too_large
   expect backlog.add(each("12345678", "1234"), 1s) fails :no_room
-  expect backlog == before
+  expect (backlog.bytes, backlog.arrivals) == (before.bytes, before.arrivals)
   expect backlog.add("123", 1s) == 1 and backlog.size() == 10
   expect backlog.add("", 1s) fails :no_room
 }

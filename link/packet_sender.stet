@@ -1,9 +1,10 @@
 // The sending end of a link that carries packets. It keeps them in a backlog, and only makes a
 // frame of them at the moment that its plain sender can start one.
 import ../coding/block { MaxPayload, Serial }
-import ./backlog { Backlog, PacketNumber, PacketRefused }
+import ./backlog { Backlog, PacketRefused }
 import ./sender { BadReport, Installment, Sender, Timeout }
 import ./settings { Settings }
+import ./stream { PacketNumber }
 
 pub type HoldTime = Duration where it >= 0s
 

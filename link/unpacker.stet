@@ -1,6 +1,6 @@
 // Puts decoded frames back in order, and takes the packets out of them.
 import ../coding/block { Serial }
-import ./backlog { PacketNumber, prefix_size }
+import ./stream { PacketNumber, prefix_size }
 
 pub data Packet { number: PacketNumber, payload: List<u8> }
 
