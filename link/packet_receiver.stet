@@ -4,10 +4,15 @@ import ../coding/confidence { Confidence }
 import ./pool { Capacity }
 import ./receiver { Receiver, Rejected }
 import ./settings { Settings, Window }
-import ./unpacker { Packet, Unpacker }
+import ./unpacker { Packet, Unpacker, are_numbered_from, payloads_of }
 import ./wire { Message }
 
 pub type PacketReceiver { window: Window, frames: Receiver, unpacker: Unpacker }
+  // Each frame that's delivered is unpacked or kept, and those that are kept are within a window.
+  claim every serial: Serial {
+    @frames.has_delivered(serial) == (@unpacker.payload_of(serial) is not none)
+  }
+  claim @unpacker.has_only_frames_before(@unpacker.next_frame + @window)
 
 // Always send the report back. The packets are all that can now come out, in order.
 pub data PacketReception { report: Message, packets: List<Packet> }
@@ -28,11 +33,38 @@ pub fn PacketReceiver.has_delivered(self, serial: Serial) -> Bool { @frames.has_
 pub fn PacketReceiver.buffers_in_use(self) -> Size { @frames.buffers_in_use() }
 
 // How many decoded frames are waiting for an earlier one.
-pub fn PacketReceiver.frames_waiting(self) -> Size { @unpacker.frames_waiting() }
+pub fn PacketReceiver.frames_waiting(self) -> Size {
+  claim result < @window
+
+  proof @unpacker.holds_less_than(@window)
+  @unpacker.frames_waiting()
+}
 
 // Takes an installment, as `Receiver.receive` does.
 pub fn PacketReceiver.receive(edit self, message: [u8], heard: [Confidence]) -> PacketReception
     fails Rejected {
+  claim if succeeds {
+    @unpacker.unpacked == (old @unpacker).unpacked + payloads_of(result.packets)
+      and are_numbered_from((old @unpacker).unpacked.size, result.packets)
+  }
+
+  // What's unpacked is just what the plain receiver delivered, and the report is that receiver's.
+  claim if succeeds {
+    any Receiver.receive(_, _, _) returned plain {
+      result.report == plain.report and every serial: Int {
+        @unpacker.payload_of(serial)
+          == if plain.frame?.serial == serial {
+            plain.frame?.payload
+          } else {
+            (old @unpacker).payload_of(serial)
+          }
+      }
+    }
+  }
+
+  claim if fails { identical(self, old self) }
+  claim never panics
+
   // A plain receiver only checks the one frame that's a window earlier. That would let a sender
   // that had been fooled into dropping a frame pile up later ones here without end.
   if @frames.header_in(message) is some(header)
