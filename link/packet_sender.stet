@@ -4,7 +4,7 @@ import ../coding/block { MaxPayload, Serial }
 import ./backlog { Backlog, PacketRefused }
 import ./sender { BadReport, Installment, Sender, Timeout }
 import ./settings { Settings }
-import ./stream { PacketNumber }
+import ./stream { PacketNumber, end_within }
 
 pub type HoldTime = Duration where it >= 0s
 
@@ -19,6 +19,22 @@ pub type PacketSender {
   unconfirmed: Deque<Milestone> = Deque(),
   confirmed_packets: PacketNumber = 0,
 }
+  // Every frame was filled from the backlog, and its serial is its place in the stream.
+  claim every serial: Serial {
+    @frames.has_accepted(serial) == (serial < @backlog.payloads.size)
+  }
+
+  // The packets that are confirmed end within frames that have all been reported as delivered.
+  claim end_within(@backlog.accepted, @confirmed_packets, @backlog.payloads, @settled_frames())
+  claim every serial: Serial {
+    if serial < @settled_frames() { not @frames.is_pending(serial) }
+  }
+  claim every i, milestone in @unconfirmed.items() {
+    milestone.serial == @settled_frames() + i
+      and end_within(@backlog.accepted, milestone.packets, @backlog.payloads, milestone.serial + 1)
+  }
+
+pub spec fn PacketSender.settled_frames(self) -> Int { @backlog.payloads.size - @unconfirmed.size }
 
 // How many packets have their last byte in this frame or an earlier one.
 type Milestone { serial: Serial, packets: PacketNumber }
@@ -40,7 +56,11 @@ pub fn PacketSender.new(
 }
 
 // The bytes that no first installment has carried yet. Each packet adds its size and two more.
-pub fn PacketSender.backlog_size(self) -> Size { @backlog.size() }
+pub fn PacketSender.backlog_size(self) -> Size {
+  claim result <= @backlog.limit
+
+  @backlog.size()
+}
 
 // How many packets are known to have come out. After a restart, send again from this number on.
 pub fn PacketSender.confirmed(self) -> PacketNumber { @confirmed_packets }
@@ -61,6 +81,21 @@ pub fn PacketSender.offer(edit self, packet: [u8], now: Duration) -> PacketNumbe
 
 // Returns what to transmit now, oldest frame first. Call it whenever the modem is free.
 pub fn PacketSender.next_installment(edit self, now: Duration) -> Installment? {
+  spec was_due = (old @backlog).size() >= (old @max_payload)
+    or ((old @backlog).waiting_since() is some(since) and since + old @hold <= now)
+
+  // No frame starts before it's due, and it's filled just as its first installment is handed out.
+  claim identical(@backlog, old @backlog)
+    or (was_due
+      and result?.serial == (old @backlog).payloads.size
+      and @backlog.size() == max((old @backlog).size() - @max_payload, 0))
+  claim before Sender.send(_, payload) {
+    last Backlog.fill_frame(_, _) returned filled and filled == payload
+  }
+
+  // While there's work left, there's either something to send or a later time to ask again.
+  claim if result is none and not @is_idle() { @next_deadline() is some(due) and due > now }
+
   if @frames.next_installment(now) is some(installment) { return installment }
 
   @is_blocked = not @frames.could_start_frame(now)
@@ -70,6 +105,7 @@ pub fn PacketSender.next_installment(edit self, now: Duration) -> Installment? {
     panic("the frame fits and could start, but {e}")
   }
 
+  prove @frames.has_queue_at(now, [serial])
   @unconfirmed.push_back(Milestone { serial, packets: @backlog.packed })
   @frames.next_installment(now)
 }
@@ -92,6 +128,9 @@ fn PacketSender.hold_ends(self) -> Duration? { (try @backlog.waiting_since()) + 
 
 // Takes a report from the receiver, as `Sender.hear_report` does.
 pub fn PacketSender.hear_report(edit self, message: [u8]) fails BadReport {
+  claim if fails { identical(self, old self) }
+  claim never panics
+
   @frames.hear_report(message)
   while @unconfirmed.first() is some(oldest) and not @frames.is_pending(oldest.serial) {
     @confirmed_packets = oldest.packets

@@ -276,6 +276,12 @@ pub fn Sender.next_installment(edit self, now: Duration) -> Installment? {
   // So unless the caller's clock has gone back, that `max` is `now`.
   claim @clock == if result is none { max(now, old @clock) } else { now }
 
+  // These are why `could_start_frame` is right.
+  claim if result is none and @could_start_frame(now) { @has_queue_at(now, []) }
+  claim every serial, _ in old @frames {
+    if (old self).has_queue_at(now, [serial]) { result?.serial == serial }
+  }
+
   @expire_timers(now)
   @demand = @contenders
 
@@ -288,6 +294,10 @@ pub fn Sender.next_installment(edit self, now: Duration) -> Installment? {
   prove if @waiting == 0 and @silent_since is not none { @clock >= @last_unanswered.deadline }
   prove if @waiting > 0 { @timers.size > 0 }
   while @waiting < limit and @ready.pop(is_older) is some(serial) {
+    invariant every only, _ in old @frames {
+      if (old self).has_queue_at(now, [only]) { @ready.items() == [only] }
+    }
+
     decreases @ready.size
 
     prove if @waiting == 0 {
@@ -348,6 +358,15 @@ internal fn Sender.could_start_frame(self, now: Duration) -> Bool {
   @has_room() and @waiting < @limit_in_air(now)
 }
 
+// Whether there's a place in the air, and these are all the frames that have something to send.
+internal spec fn Sender.has_queue_at(self, now: Duration, serials: [Serial]) -> Bool {
+  @waiting < @limit_in_air(now) and @ready.items() == serials and @timers_outlast(now)
+}
+
+spec fn Sender.timers_outlast(self, now: Duration) -> Bool {
+  if @next_deadline() is some(due) { due > now } else { true }
+}
+
 // With only one frame in the air, a quiet sender waits until its last timer has run out, and then
 // starts again from its oldest frame, which by then is overdue.
 fn Sender.limit_in_air(self, now: Duration) -> Size {
@@ -361,6 +380,10 @@ fn Sender.is_quiet(self, now: Duration) -> Bool {
 fn Sender.expire_timers(edit self, now: Duration) {
   claim if @next_deadline() is some(due) { due > now }
   claim @clock == max(now, old @clock)
+  claim if (old self).timers_outlast(now) {
+    @ready.items() == (old @ready).items() and @waiting == old @waiting
+  }
+
   claim every serial: Serial {
     identical(@frames.get(serial)?.outgoing, (old @frames).get(serial)?.outgoing)
       and @frames.get(serial)?.attempt == (old @frames).get(serial)?.attempt

@@ -28,6 +28,13 @@ pub spec fn is_unfinished(bytes: [u8]) -> Bool {
   bytes.size < 2 or bytes.size < 2 + Int(bytes[0]) + 256 * Int(bytes[1])
 }
 
+// Whether the first `count` packets end within the first `frames` frames.
+pub spec fn end_within(packets: [List<u8>], count: Int, payloads: [List<u8>], frames: Int) -> Bool {
+  0 <= count <= packets.size
+    and 0 <= frames <= payloads.size
+    and stream_of(packets[..count]).size <= joined(payloads[..frames]).size
+}
+
 // A stream can only be read in one way. Whatever packets are read from the start of it are the ones
 // that were written, and they include each one that ends within the bytes that were read.
 pub proof fn streams_read_back(written: [List<u8>], found: [List<u8>], rest: [u8], count: Int) {
