@@ -3,7 +3,7 @@ import ../coding/block { Serial }
 import ../coding/confidence { Confidence }
 import ./pool { Capacity }
 import ./receiver { Receiver, Rejected }
-import ./settings { Settings, Window }
+import ./settings { Settings, Window, for_packets }
 import ./unpacker { Packet, Unpacker, are_numbered_from, payloads_of }
 import ./wire { Message }
 
@@ -21,10 +21,19 @@ pub data PacketReception { report: Message, packets: List<Packet> }
 pub fn PacketReceiver.new(settings: Settings, buffers: Capacity) -> PacketReceiver {
   PacketReceiver {
     window: settings.window,
-    frames: Receiver.new(settings.for_packets(), buffers),
+    frames: Receiver.new(for_packets(settings), buffers),
     unpacker: Unpacker.new(),
   }
 }
+
+pub spec fn PacketReceiver.is_for(self, settings: Settings) -> Bool {
+  @frames.is_for(for_packets(settings))
+}
+
+// Every packet that has come out, and the payload of every frame before the first that's missing.
+pub spec fn PacketReceiver.unpacked(self) -> [List<u8>] { @unpacker.unpacked }
+pub spec fn PacketReceiver.payloads(self) -> [List<u8>] { @unpacker.payloads }
+pub spec fn PacketReceiver.unfinished(self) -> [u8] { @unpacker.unfinished }
 
 // Whether the frame has decoded, even if it's still waiting its turn.
 pub fn PacketReceiver.has_delivered(self, serial: Serial) -> Bool { @frames.has_delivered(serial) }
@@ -60,6 +69,11 @@ pub fn PacketReceiver.receive(edit self, message: [u8], heard: [Confidence]) -> 
           }
       }
     }
+  }
+
+  claim if succeeds { @frames.stands_by(result.report) }
+  claim every serial: Serial {
+    if (old self).has_delivered(serial) { @has_delivered(serial) }
   }
 
   claim if fails { identical(self, old self) }

@@ -3,7 +3,7 @@
 import ../coding/block { MaxPayload, Serial }
 import ./backlog { Backlog, PacketRefused }
 import ./sender { BadReport, Installment, Sender, Timeout }
-import ./settings { Settings }
+import ./settings { Settings, for_packets }
 import ./stream { PacketNumber, end_within }
 
 pub type HoldTime = Duration where it >= 0s
@@ -34,6 +34,19 @@ pub type PacketSender {
       and end_within(@backlog.accepted, milestone.packets, @backlog.payloads, milestone.serial + 1)
   }
 
+  // Confirming never lags, so an idle sender has confirmed every packet.
+  claim if @unconfirmed.first() is some(oldest) { @frames.is_pending(oldest.serial) }
+  claim (@unconfirmed.last()?.packets else @confirmed_packets) == @backlog.packed
+
+pub spec fn PacketSender.is_for(self, settings: Settings) -> Bool {
+  @frames.is_for(for_packets(settings))
+}
+
+// Every packet that `offer` has accepted, and the payload of every frame that has started.
+pub spec fn PacketSender.accepted(self) -> [List<u8>] { @backlog.accepted }
+pub spec fn PacketSender.payloads(self) -> [List<u8>] { @backlog.payloads }
+
+// How many frames have been reported as delivered, before the first that hasn't.
 pub spec fn PacketSender.settled_frames(self) -> Int { @backlog.payloads.size - @unconfirmed.size }
 
 // How many packets have their last byte in this frame or an earlier one.
@@ -50,7 +63,7 @@ pub fn PacketSender.new(
   PacketSender {
     max_payload: settings.max_payload,
     hold,
-    frames: Sender.new(settings.for_packets(), timeout),
+    frames: Sender.new(for_packets(settings), timeout),
     backlog: Backlog.new(backlog_limit),
   }
 }
@@ -68,7 +81,11 @@ pub fn PacketSender.confirmed(self) -> PacketNumber { @confirmed_packets }
 // Whether the frame has started, and hasn't yet been reported as delivered.
 pub fn PacketSender.is_pending(self, serial: Serial) -> Bool { @frames.is_pending(serial) }
 
-pub fn PacketSender.is_idle(self) -> Bool { @backlog.size() == 0 and @frames.is_idle() }
+pub fn PacketSender.is_idle(self) -> Bool {
+  claim if result { @confirmed() == @accepted().size }
+
+  @backlog.size() == 0 and @frames.is_idle()
+}
 
 // The share of a first installment that's data, as the sender has learned it so far.
 pub fn PacketSender.code_rate(self) -> F64 { @frames.code_rate() }
@@ -89,9 +106,6 @@ pub fn PacketSender.next_installment(edit self, now: Duration) -> Installment? {
     or (was_due
       and result?.serial == (old @backlog).payloads.size
       and @backlog.size() == max((old @backlog).size() - @max_payload, 0))
-  claim before Sender.send(_, payload) {
-    last Backlog.fill_frame(_, _) returned filled and filled == payload
-  }
 
   // While there's work left, there's either something to send or a later time to ask again.
   claim if result is none and not @is_idle() { @next_deadline() is some(due) and due > now }
@@ -101,13 +115,34 @@ pub fn PacketSender.next_installment(edit self, now: Duration) -> Installment? {
   @is_blocked = not @frames.could_start_frame(now)
   if @is_blocked or not @has_frame_due(now) { return none }
 
+  @queue_frame()
+  prove @frames.has_queue_at(now, [@backlog.payloads.size - 1])
+  @frames.next_installment(now)
+}
+
+fn PacketSender.queue_frame(edit self) {
+  claim @backlog.payloads.size == (old @backlog).payloads.size + 1
+    and @accepted() == (old self).accepted()
+  claim @backlog.size() == max((old @backlog).size() - @max_payload, 0)
+  claim every serial: Serial {
+    @is_pending(serial) == ((old self).is_pending(serial) or serial == (old @backlog).payloads.size)
+  }
+
+  claim every now: Duration {
+    if (old @frames).has_queue_at(now, []) {
+      @frames.has_queue_at(now, [@backlog.payloads.size - 1])
+    }
+  }
+
+  claim before Sender.send(_, payload) {
+    last Backlog.fill_frame(_, _) returned filled and filled == payload
+  }
+
   serial = @frames.send(@backlog.fill_frame(@max_payload)) catch e {
     panic("the frame fits and could start, but {e}")
   }
 
-  prove @frames.has_queue_at(now, [serial])
   @unconfirmed.push_back(Milestone { serial, packets: @backlog.packed })
-  @frames.next_installment(now)
 }
 
 // After `next_installment` returns none, it has nothing more before this time, unless there's a new
@@ -128,6 +163,14 @@ fn PacketSender.hold_ends(self) -> Duration? { (try @backlog.waiting_since()) + 
 
 // Takes a report from the receiver, as `Sender.hear_report` does.
 pub fn PacketSender.hear_report(edit self, message: [u8]) fails BadReport {
+  // A frame is only forgotten when a report says that this very frame was delivered.
+  claim every serial: Serial {
+    if (old self).is_pending(serial) and not @is_pending(serial) {
+      (old @frames).settles(message, serial)
+    }
+  }
+
+  claim identical(@backlog, old @backlog)
   claim if fails { identical(self, old self) }
   claim never panics
 

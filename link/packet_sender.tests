@@ -6,7 +6,7 @@ const link = Settings { session: 3, max_payload: 100, window: 8 }
 fn bytes(size: Size) -> List<u8> { List.filled(size, u8(7)) }
 
 fn PacketSender.tell(edit self, settings: Settings, serial: Serial, outcome: Outcome) {
-  @hear_report(write_report(settings.for_packets(), Report { serial, attempt: 0, outcome }))
+  @hear_report(write_report(for_packets(settings), Report { serial, attempt: 0, outcome }))
 }
 
 // Transmits all that it can, and returns the serials.

@@ -6,7 +6,7 @@ import ./backlog { PacketRefused }
 import ./buffer { nothing_held }
 import ./packet_sender { PacketSender }
 import ./sender { Installment, Sender }
-import ./settings { Settings }
+import ./settings { Settings, for_packets }
 import ./wire { Outcome, Report, read_header, write_report }
 
 const timeout = 1s
@@ -106,7 +106,7 @@ fn Pair.ask(edit self) {
 
 // Makes up a report on a recent installment.
 fn Pair.report(edit self) {
-  settings = @plain.setup.settings.for_packets()
+  settings = for_packets(@plain.setup.settings)
   installment = @rng.choice(@handed_out.last_items(6)) else return
   header =
     read_header(settings, installment.header, installment.serial) else panic("it doesn't read back")
@@ -139,7 +139,7 @@ test "the sender of packets agrees with a plain one, whatever it's offered and t
 
   var pair = Pair {
     sender: PacketSender.new(settings, timeout, setup.limit, setup.hold),
-    plain: PlainPacker { setup, frames: Sender.new(settings.for_packets(), timeout) },
+    plain: PlainPacker { setup, frames: Sender.new(for_packets(settings), timeout) },
     rng,
   }
 

@@ -112,6 +112,7 @@ pub fn Receiver.receive(edit self, message: [u8], heard: [Confidence]) -> Recept
       and (report.outcome is :decoded(_)) == (result.frame is not none)
   }
 
+  claim if succeeds { @stands_by(result.report) }
   claim if succeeds and result.frame is some(frame) { incoming?.serial == frame.serial }
 
   // What's decoded, and what's kept, is this installment added to its own frame's evidence.
@@ -190,6 +191,16 @@ pub fn Receiver.receive(edit self, message: [u8], heard: [Confidence]) -> Recept
   @ledger.record(serial)
   frame = Frame { serial, payload: @decoder.guess[..found.size] }
   Reception { ..@reply(header, :decoded(found.rounds)), frame }
+}
+
+// However late the report is read, it only says that a frame was delivered if it has been.
+internal spec fn Receiver.stands_by(self, message: Message) -> Bool {
+  every near: Serial {
+    if read_report(@settings, message, near) is some(report)
+        and report.outcome is :decoded(_) | :delivered_earlier {
+      @has_delivered(report.serial)
+    }
+  }
 }
 
 internal fn Receiver.header_in(self, message: [u8]) -> Header? {

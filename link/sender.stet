@@ -471,6 +471,14 @@ pub fn Sender.hear_report(edit self, message: [u8]) fails BadReport {
   }
 }
 
+// Whether the message is a report that this frame was delivered.
+internal spec fn Sender.settles(self, message: [u8], serial: Serial) -> Bool {
+  message.size == 11
+    and read_report(@settings, message, @next_serial) is some(report)
+    and report.serial == serial
+    and report.outcome is :decoded(_) | :delivered_earlier
+}
+
 fn Pending.teach(edit self, edit pace: Pace, edit lead: Int, outcome: Outcome) {
   if outcome is :needs_more(held) and held.rows != @outgoing.rows_sent { @is_intact = false }
   if not @is_intact { return }

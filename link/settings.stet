@@ -18,6 +18,6 @@ pub data Settings {
 
 // The settings of the frames that carry a link's packets. With a session apart, an end for packets
 // and one for plain frames reject each other's messages, and never misread each other's payloads.
-internal fn Settings.for_packets(self) -> Settings {
-  Settings { ..self, session: @session ^ 0x9e37_79b9 }
+pub fn for_packets(settings: Settings) -> Settings {
+  Settings { ..settings, session: settings.session ^ 0x9e37_79b9 }
 }
