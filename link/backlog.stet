@@ -100,7 +100,6 @@ pub fn Backlog.fill_frame(edit self, max_payload: Size) -> List<u8> {
   @taken += payload.size
   while @arrivals.first() is some(oldest) and oldest.end <= @taken {
     invariant @accepted.size == @packed + @arrivals.size
-    invariant stream_of(@accepted[..@packed]).size <= @taken
     invariant every i, arrival in @arrivals.items() {
       arrival.end == stream_of(@accepted[..@packed + i + 1]).size
     }

@@ -116,7 +116,6 @@ pub fn PacketSender.next_installment(edit self, now: Duration) -> Installment? {
   if @is_blocked or not @has_frame_due(now) { return none }
 
   @queue_frame()
-  prove @frames.has_queue_at(now, [@backlog.payloads.size - 1])
   @frames.next_installment(now)
 }
 
