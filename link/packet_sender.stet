@@ -119,6 +119,7 @@ pub fn PacketSender.next_installment(edit self, now: Duration) -> Installment? {
   @frames.next_installment(now)
 }
 
+// Fills a frame from the backlog, and queues it in the plain sender.
 fn PacketSender.queue_frame(edit self) {
   claim @backlog.payloads.size == (old @backlog).payloads.size + 1
     and @accepted() == (old self).accepted()
