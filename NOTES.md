@@ -1,7 +1,7 @@
 # Notes
 
 ## Open questions
-None.
+- **What should happen when the backlog's limit is lowered below what the backlog holds?** The ticket allows any limit, and has no case for this. Taking it would break rule 10, and dropping packets to fit would break rule 8, so for now the change is refused. A storm often finds the backlog full, so README.md shows how to step the limit down as the backlog drains. If rule 10 may become "no offer takes the backlog over its limit", one call could do it.
 
 ## Rules that must always hold
 1. No frame is delivered twice.
@@ -37,6 +37,8 @@ None.
 ### Packets
 - The payloads of a link's frames, in order, are its packets with no gaps, each after its size in two little-endian bytes. Those two bytes count as the packet's, and may be split across frames too.
 - A packet is refused as too large if it's over 65,535 bytes or wouldn't fit an empty backlog, and otherwise as having no room if it would take the backlog over its limit. A refusal changes nothing.
+- The limit can be changed at any time, to any size that's at least the backlog's, and later offers are judged by it. A lower one is refused, and the old limit stays. Bytes that a frame has taken don't count, even if it's still pending.
+- A change of limit changes nothing else, so it neither makes a frame due nor restarts a wait, and the receiver isn't told.
 - A frame is filled when its first installment is handed out. It starts once it's due, as soon as a plain frame that was queued then could, so follow-ups and polls go first and never wait for the hold time.
 - A frame is due when the backlog would fill it, or when the oldest packet with bytes in the backlog was accepted at least the hold time ago. So the rest of a split packet doesn't start its wait again, and a backlog that's at a limit below the frame size still waits.
 - While no frame could start, the sender's deadline leaves out the hold time, since only a report or a timeout can change that.
