@@ -47,6 +47,7 @@ pub type PacketSender = packet_sender.PacketSender
 pub type HoldTime = packet_sender.HoldTime
 pub type PacketNumber = stream.PacketNumber
 pub type PacketRefused = backlog.PacketRefused
+pub type LimitRefused = backlog.LimitRefused
 
 pub type PacketReceiver = packet_receiver.PacketReceiver
 pub type PacketReception = packet_receiver.PacketReception

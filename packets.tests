@@ -15,9 +15,9 @@ type Ends {
   accepted: List<Packet> = [],
 }
 
-fn Ends.new(settings: Settings, hold: HoldTime = 0s) -> Ends {
+fn Ends.new(settings: Settings, hold: HoldTime = 0s, backlog_limit: Size = 100_000) -> Ends {
   Ends {
-    sender: PacketSender.new(settings, 1s, backlog_limit: 100_000, hold),
+    sender: PacketSender.new(settings, 1s, backlog_limit, hold),
     receiver: PacketReceiver.new(settings, 8),
   }
 }
@@ -122,6 +122,38 @@ test "packets that wait for a quiet sender share a frame" {
   expect parity.serial == 0 and not parity.bits.is_empty() and fresh.serial == 1
   expect ends.sender.next_installment(4600ms) is none and ends.sender.backlog_size() == 0
   expect ends.deliver(parity) == ends.accepted[..1] and ends.deliver(fresh) == ends.accepted[1..]
+}
+
+test "a packet that was too large gets through once the limit is raised" {
+  var ends = Ends.new(link, backlog_limit: 200)
+  expect ends.sender.offer(ends.rng.bytes(500), 0s) fails :too_large
+  ends.sender.set_backlog_limit(502)
+  ends.offer(500, 0s)
+  for _ in 0..5 { expect ends.deliver(ends.next(0s)).is_empty() }
+  expect ends.deliver(ends.next(0s)) == ends.accepted and ends.sender.is_idle()
+}
+
+test "a lower limit judges later offers, and keeps the packet that's waiting" {
+  var ends = Ends.new(link, backlog_limit: 1000)
+  ends.offer(40, 0s)
+  ends.sender.set_backlog_limit(100)
+  expect ends.sender.backlog_limit() == 100
+  expect ends.sender.offer(ends.rng.bytes(99), 0s) fails :too_large
+  expect ends.sender.offer(ends.rng.bytes(57), 0s) fails :no_room
+  ends.offer(56, 0s)
+  expect ends.deliver(ends.next(0s)) == ends.accepted and ends.sender.confirmed() == 2
+}
+
+test "frames in the air don't count against a lower limit" {
+  var ends = Ends.new(link, backlog_limit: 1000)
+  ends.offer(298, 0s)
+  var sent = List.filled_by(3, _ => ends.next(0s))
+  ends.sender.set_backlog_limit(50)
+  ends.offer(48, 0s)
+  sent.push(ends.next(0s))
+  expect sent.map(installment => installment.serial) == [0, 1, 2, 3]
+  expect sent.flat_map(installment => ends.deliver(installment)) == ends.accepted
+  expect ends.sender.confirmed() == 2
 }
 
 test "an end for packets and one for plain frames reject each other's installments" {

@@ -14,7 +14,7 @@ pub type Backlog {
   pub readonly payloads: ProofOnly<List<List<u8>>> = proof_only([]),
 }
   claim @bytes.size <= @limit
-  claim every method { @limit == old @limit }
+  claim every method except [set_limit] { @limit == old @limit }
 
   // Each byte of the stream has gone into one frame, in order, or else is still here.
   claim joined(@payloads) + @bytes.items() == stream_of(@accepted) and all_fit(@accepted)
@@ -40,9 +40,21 @@ PacketRefused is Shown {
   }
 }
 
+pub type LimitRefused = below_backlog
+
+LimitRefused is Shown {
+  fn text(self) -> Text { "the backlog already holds more than that limit" }
+}
+
 pub fn Backlog.new(limit: Size) -> Backlog { Backlog { limit } }
 
 pub fn Backlog.size(self) -> Size { @bytes.size }
+
+// The backlog may neither pass its limit nor drop a packet, so the limit can't go below its size.
+pub fn Backlog.set_limit(edit self, limit: Size) fails LimitRefused {
+  if limit < @bytes.size { fail :below_backlog }
+  @limit = limit
+}
 
 // When the oldest packet that has bytes here was accepted.
 pub fn Backlog.waiting_since(self) -> Duration? {

@@ -1,7 +1,7 @@
 // The sending end of a link that carries packets. It keeps them in a backlog, and only makes a
 // frame of them at the moment that its plain sender can start one.
 import ../coding/block { MaxPayload, Serial }
-import ./backlog { Backlog, PacketRefused }
+import ./backlog { Backlog, LimitRefused, PacketRefused }
 import ./sender { BadReport, Installment, Sender, Timeout }
 import ./settings { Settings, for_packets }
 import ./stream { PacketNumber, end_within }
@@ -52,8 +52,9 @@ pub spec fn PacketSender.settled_frames(self) -> Int { @backlog.payloads.size - 
 // How many packets have their last byte in this frame or an earlier one.
 type Milestone { serial: Serial, packets: PacketNumber }
 
-// `timeout` is as for `Sender.new`. The backlog never has more than `backlog_limit` bytes, and a
-// frame that isn't full waits for more until its oldest packet has waited for `hold`.
+// `timeout` is as for `Sender.new`. `backlog_limit` is the most bytes that the backlog may have,
+// until you change it. A frame that isn't full waits for more until its oldest packet has waited
+// for `hold`.
 pub fn PacketSender.new(
   settings: Settings,
   timeout: Timeout,
@@ -73,6 +74,14 @@ pub fn PacketSender.backlog_size(self) -> Size {
   claim result <= @backlog.limit
 
   @backlog.size()
+}
+
+pub fn PacketSender.backlog_limit(self) -> Size { @backlog.limit }
+
+// Sets the limit that later offers are judged by. If that's below `backlog_size()`, it fails and
+// changes nothing. To get there, set `max(limit, backlog_size())` before each offer.
+pub fn PacketSender.set_backlog_limit(edit self, limit: Size) fails LimitRefused {
+  @backlog.set_limit(limit)
 }
 
 // How many packets are known to have come out. After a restart, send again from this number on.

@@ -26,6 +26,51 @@ test "the backlog takes packets up to its limit, and a first installment makes r
   expect sender.offer(bytes(98), 0s) == 2
 }
 
+test "a higher limit makes room at once" {
+  var sender = PacketSender.new(link, 1s, backlog_limit: 200)
+  expect sender.backlog_limit() == 200 and sender.offer(bytes(150), 0s) == 0
+  expect sender.offer(bytes(47), 0s) fails :no_room
+
+  sender.set_backlog_limit(300)
+  expect sender.backlog_limit() == 300 and sender.offer(bytes(47), 0s) == 1
+  expect sender.offer(bytes(98), 0s) fails :no_room
+  expect sender.offer(bytes(97), 0s) == 2 and sender.backlog_size() == 300
+}
+
+test "the limit can be zero, or far above the largest packet" {
+  var sender = PacketSender.new(link, 1s, backlog_limit: 1000)
+  sender.set_backlog_limit(0)
+  expect sender.offer("", 0s) fails :too_large
+  sender.set_backlog_limit(2)
+  expect sender.offer("", 0s) == 0
+
+  sender.set_backlog_limit(each(1_000_000, 1 << 56))
+  expect sender.offer(bytes(65_536), 0s) fails :too_large
+  expect sender.offer(bytes(65_535), 0s) == 1
+}
+
+test "a change of limit leaves the hold time running" {
+  var sender = PacketSender.new(link, 1s, 1000, hold: 50ms)
+  _ = sender.offer(bytes(10), 0s)
+  limit = each(500, 12)
+  for _ in 0..2 { sender.set_backlog_limit(limit) }
+  expect sender.flush(20ms).is_empty() and sender.backlog_size() == 12
+  expect sender.next_deadline() == 50ms and sender.flush(50ms) == [0]
+}
+
+test "a limit below the backlog is refused, until frames have taken enough" {
+  var sender = PacketSender.new(link, 1s, backlog_limit: 1000)
+  _ = sender.offer(bytes(148), 0s)
+  expect sender.set_backlog_limit(each(0, 50, 149)) fails :below_backlog
+  expect sender.backlog_limit() == 1000 and sender.backlog_size() == 150
+
+  sender.set_backlog_limit(150)
+  expect sender.offer("", 0s) fails :no_room
+  expect sender.next_installment(0s)?.serial == 0
+  sender.set_backlog_limit(50)
+  expect sender.backlog_limit() == 50 and sender.backlog_size() == 50
+}
+
 test "a frame that's exactly full doesn't wait, and one that's a byte short does" {
   var sender = PacketSender.new(link, 1s, 1000, hold: 50ms)
   for size in [98, 97] { _ = sender.offer(bytes(size), 0s) }
