@@ -6,8 +6,8 @@ pub module
 import random
 import ./channel { Channel }
 import ./harq {
-  Capacity, Confidence, Frame, HoldTime, Installment, Message, Packet, PacketNumber, PacketReceiver,
-  PacketRefused, PacketSender, Receiver, Refused, Sender, Serial, Settings,
+  Capacity, Confidence, Frame, HoldTime, Installment, LimitRefused, Message, Packet, PacketNumber,
+  PacketReceiver, PacketRefused, PacketSender, Receiver, Refused, Sender, Serial, Settings,
 }
 
 pub type SymbolRate = Int where it >= 1
@@ -121,6 +121,11 @@ pub fn PacketHop.new(
 // Offers a packet at the hop's own time, as `PacketSender.offer` does.
 pub fn PacketHop.offer(edit self, packet: [u8]) -> PacketNumber fails PacketRefused {
   @sender.offer(packet, @now)
+}
+
+// Changes the sender's limit, as `PacketSender.set_backlog_limit` does.
+pub fn PacketHop.set_backlog_limit(edit self, limit: Size) fails LimitRefused {
+  @sender.set_backlog_limit(limit)
 }
 
 // Lets some time pass, as `Hop.run` does, and returns the packets that came out.

@@ -122,6 +122,33 @@ test "a hop of packets counts each frame once, though lost reports bring polls f
   expect hop.run(1h, 10.0).size == 1 and hop.totals.frames == 20 and hop.totals.installments > 30
 }
 
+test "a hop carries a packet that was too large, once its limit is raised" {
+  var hop = PacketHop.new(Settings { ..link, max_payload: 100 }, backlog_limit: 200)
+  packet = "x".repeat(500)
+  expect hop.offer(packet) fails :too_large
+  hop.set_backlog_limit(1000)
+  expect hop.sender.backlog_limit() == 1000 and hop.offer(packet) == 0
+  expect hop.set_backlog_limit(501) fails :below_backlog
+  expect hop.run(5s, 6.0) == [Packet { number: 0, payload: copy packet.bytes }]
+  expect hop.sender.confirmed() == 1
+}
+
+test "changes of limit cost no symbols, and delay no packet" {
+  options = Options { loss: each(0.0, 0.3), buffers: 2 }
+  var steady = PacketHop.new(Settings { ..link, window: 2 }, 1000, each(0s, 300ms), options)
+  var changing = copy steady
+  for size in [10, 200, 0, 30] {
+    changing.set_backlog_limit(1000)
+    expect changing.offer("x".repeat(size)) == steady.offer("x".repeat(size))
+    for tick in 0..100 {
+      changing.set_backlog_limit(changing.sender.backlog_size() + tick % 3 * 40)
+      expect changing.run(50ms, -3.0) == steady.run(50ms, -3.0) and changing.totals == steady.totals
+    }
+  }
+
+  expect steady.totals.payload_bytes > 0
+}
+
 // Keeps the link busy for some seconds, and returns how many installments each frame took.
 fn Hop.work(edit self, seconds: Int, snr_db: F64) -> F64 {
   before = @totals
