@@ -213,7 +213,22 @@ fn World.take_any_step(edit self, edit rng: random.Rng) {
   }
 }
 
+// Tries any limit, which may be refused, and makes an offer that it may refuse.
+fn World.try_limit(edit self, edit rng: random.Rng) {
+  @ends.sender.set_backlog_limit(rng.below(100)) catch :below_backlog {}
+  @expect_no_harm()
+
+  payload = rng.bytes(rng.below(30))
+  if @ends.sender.offer(payload, @now) returns number {
+    @ends.accepted.push(Packet { number, payload })
+  }
+
+  // The other steps expect room for all that they offer.
+  @ends.sender.set_backlog_limit(100_000)
+}
+
 fn World.expect_no_harm(self) {
+  expect @ends.sender.backlog_size() <= @ends.sender.backlog_limit()
   expect @ends.accepted.starts_with(@received)
   expect @ends.sender.confirmed() <= @received.size
   expect @ends.receiver.frames_waiting() < @settings.window
@@ -223,7 +238,9 @@ test "whatever the link does, each packet comes out once, unchanged and in order
   var rng = random.new(seed)
   settings = Settings { ..link, max_payload: 1 + rng.below(16), window: 1 + rng.below(5) }
   var world = World { ends: Ends.new(settings, hold: rng.below(3) * 400ms), settings }
+  does_limit_change = each(false, true)
   for _ in 0..300 {
+    if does_limit_change and rng.chance(0.1) { world.try_limit(edit rng) }
     world.take_any_step(edit rng)
     world.expect_no_harm()
   }

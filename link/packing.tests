@@ -86,6 +86,21 @@ fn Pair.offer(edit self) {
   @plain.accept(packet, @now)
 }
 
+// Half of the limits are within a byte of the backlog's size.
+fn Pair.change_limit(edit self) {
+  held = @plain.backlog.size
+  limit = if @rng.chance(0.5) { max(held - 1, 0) + @rng.below(3) } else { @rng.below(250) }
+  deadline = @sender.next_deadline()
+  if held > limit {
+    expect @sender.set_backlog_limit(limit) fails :below_backlog
+  } else {
+    @sender.set_backlog_limit(limit)
+    @plain.setup.limit = limit
+  }
+
+  expect @sender.next_deadline() == deadline
+}
+
 fn Pair.ask(edit self) {
   sent = @sender.next_installment(@now)
   expect sent == @plain.next_installment(@now)
@@ -143,7 +158,9 @@ test "the sender of packets agrees with a plain one, whatever it's offered and t
     rng,
   }
 
+  does_limit_change = each(false, true)
   for step in 0..500 {
+    if does_limit_change and pair.rng.chance(0.1) { pair.change_limit() }
     is_outage = 200 <= step < 320
     match pair.rng.below(12) {
       0 => pair.now += pair.rng.below(5) * 250ms
@@ -155,6 +172,7 @@ test "the sender of packets agrees with a plain one, whatever it's offered and t
 
     Pair { sender, plain, .. } = pair
     expect sender.backlog_size() == plain.backlog.size and sender.confirmed() == plain.confirmed()
+    expect sender.backlog_limit() == plain.setup.limit
     expect sender.is_idle() == (plain.backlog.is_empty() and plain.frames.is_idle())
     expect sender.code_rate() == plain.frames.code_rate()
   }
