@@ -147,6 +147,8 @@ pub fn PacketLink.offer(edit self, payload: [u8], now: Duration) {
   @accepted.push(Packet { number, payload })
 }
 
+pub fn PacketLink.set_backlog_limit(edit self, limit: Size) { @sender.set_backlog_limit(limit) }
+
 pub fn PacketLink.transmit(edit self, now: Duration) {
   if @sender.next_installment(now) is some(sent) { @headers.push(sent.header) }
 }

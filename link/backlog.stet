@@ -52,6 +52,9 @@ pub fn Backlog.size(self) -> Size { @bytes.size }
 
 // The backlog may neither pass its limit nor drop a packet, so the limit can't go below its size.
 pub fn Backlog.set_limit(edit self, limit: Size) fails LimitRefused {
+  claim fails == (limit < (old self).size())
+  claim identical(self, if succeeds { Backlog { ..old self, limit } } else { old self })
+
   if limit < @bytes.size { fail :below_backlog }
   @limit = limit
 }

@@ -34,6 +34,9 @@ pub type PacketSender {
       and end_within(@backlog.accepted, milestone.packets, @backlog.payloads, milestone.serial + 1)
   }
 
+  // Only the caller changes the limit.
+  claim every pub method except [set_backlog_limit] { @backlog.limit == old @backlog.limit }
+
   // Confirming never lags, so an idle sender has confirmed every packet.
   claim if @unconfirmed.first() is some(oldest) { @frames.is_pending(oldest.serial) }
   claim (@unconfirmed.last()?.packets else @confirmed_packets) == @backlog.packed
@@ -61,6 +64,8 @@ pub fn PacketSender.new(
   backlog_limit: Size,
   hold: HoldTime = 0s,
 ) -> PacketSender {
+  claim result.backlog_limit() == backlog_limit
+
   PacketSender {
     max_payload: settings.max_payload,
     hold,
@@ -71,7 +76,7 @@ pub fn PacketSender.new(
 
 // The bytes that no first installment has carried yet. Each packet adds its size and two more.
 pub fn PacketSender.backlog_size(self) -> Size {
-  claim result <= @backlog.limit
+  claim result <= @backlog_limit()
 
   @backlog.size()
 }
@@ -81,6 +86,17 @@ pub fn PacketSender.backlog_limit(self) -> Size { @backlog.limit }
 // Sets the limit that later offers are judged by. If that's below `backlog_size()`, it fails and
 // changes nothing. To get there, set `max(limit, backlog_size())` before each offer.
 pub fn PacketSender.set_backlog_limit(edit self, limit: Size) fails LimitRefused {
+  claim fails == (limit < (old self).backlog_size())
+  claim @backlog_limit() == if succeeds { limit } else { (old self).backlog_limit() }
+  claim if fails or limit == (old self).backlog_limit() { identical(self, old self) }
+
+  // No packet is dropped or numbered again, and no frame or deadline moves.
+  claim identical(self, PacketSender { ..old self, backlog: @backlog })
+  claim @accepted() == (old self).accepted() and @payloads() == (old self).payloads()
+  claim @backlog_size() == (old self).backlog_size()
+  claim @next_deadline() == (old self).next_deadline()
+  claim every now: Duration { @has_frame_due(now) == (old self).has_frame_due(now) }
+
   @backlog.set_limit(limit)
 }
 
