@@ -40,7 +40,7 @@ All of it was by callers that aren't committed, in optimized builds.
 - README.md's two examples, from another project through `stet add`, and the storm demo.
 - 1,500 random links of packets, with frames of 1 to 9,000 bytes, windows of 1 to 32,767, 1 to 70 buffers, and timeouts both far under and over the round trip. They had up to total loss in either direction, copies, delays of up to a minute, 30 to -50 dB, changes of limit and negative clocks. Every packet came out once and in order, and none was confirmed early.
 - 17 frame sizes from 1 to 65,535 bytes, from 30 down to -12 dB and back.
-- Deep fades with losses and with messages out of order, which README.md says its tests leave out. No run's throughput collapsed for good.
+- Deep fades with messages out of order, which README.md says its tests leave out. That cost about what the added delay would. With one buffer at -10 dB, a link that had lost 10% or 30% of its messages often still carried half as much 400 s after the losses ended. That may be bug 1 again.
 - 5 million empty packets, and the largest packets in 1-byte frames, with each batch of frames arriving backward. Each took under a second.
 - The longest timeout and hold time, an SNR that's infinite or NaN, and a hop of one symbol a second.
 
