@@ -1,6 +1,8 @@
 // Checks that it doesn't matter for long how a storm began. The link here is like the default hop,
 // but it can also lose every message for a time.
+import cores
 import harq { Confidence, Message, Receiver, Sender, Settings }
+import random
 import harq/channel { Channel }
 
 const tick = 10ms
@@ -87,6 +89,57 @@ fn check_outage(outage: Duration, buffers: Int, least_frames: Int, seed: Int) {
   }
 }
 
+// Runs up to 6 s of whatever may come before a storm: falls, dropouts, outages and clear spells.
+fn Link.run_onset(edit self, storm_db: F64, edit rng: random.Rng) {
+  var snr_db = clear_db
+  for _ in 0..rng.below(5) {
+    ticks = 1 + rng.below(150)
+    match rng.below(4) {
+      0 => _ = @run_full(tick * ticks.ceil_div(5), Sky { snr_db: -30.0 })
+      1 => _ = @run_full(tick * ticks, Sky { snr_db, is_out: true })
+      2 => _ = @run_full(tick * ticks, Sky { snr_db: clear_db })
+      else => {
+        step_db = rng.float() * (storm_db - snr_db) / F64(ticks)
+        for _ in 0..ticks {
+          snr_db += step_db
+          _ = @run_full(tick, Sky { snr_db })
+        }
+      }
+    }
+  }
+}
+
+// Compares a link that meets a storm with one that has only ever known that weather. That one
+// learns it a frame at a time, so nothing has gone wrong for it.
+fn check_any_onset(seed: Int) {
+  var rng = random.new(seed)
+  max_payload = [64, 256, 1024, 1500][rng.below(4)]
+  buffers = [1, 2, 8, 30][rng.below(4)]
+  storm = Sky { snr_db: 3.0 - 11.0 * rng.float() }
+
+  var native = Link.new(max_payload, buffers, seed)
+  for _ in 0..100 {
+    _ = native.sender.send("traffic")
+    native.run(10s, storm)
+  }
+
+  _ = native.run_full(5s, storm)
+  possible = native.run_full(30s, storm)
+
+  var link = Link.new(max_payload, buffers, seed)
+  _ = link.run_full(10s, Sky { snr_db: clear_db })
+  link.run_onset(storm.snr_db, edit rng)
+  _ = link.run_full(20s, storm)
+  rates = link.sender.code_rate() / native.sender.code_rate()
+  frames = link.run_full(30s, storm)
+
+  // Even in steady weather, a few failures more or less move a count of small frames by a fifth.
+  if not (0.88 <= rates <= 1.12) or frames * 10 < possible * 7 {
+    Log.line("seed {seed} had {rates} times the rate, and {frames} of {possible} frames")
+    panic("a link is still behind, 20 s into a storm")
+  }
+}
+
 fn main() {
   for seed in 1..=3 {
     for outage in [1s, 3s] {
@@ -94,4 +147,7 @@ fn main() {
       check_outage(outage, buffers: 2, least_frames: 70, seed)
     }
   }
+
+  // The last two are near -2 dB with one buffer, where a rebuilt frame only just fails.
+  _ = cores.map(List.filled_by(40, seed => seed) + [190, 347], seed => check_any_onset(seed))
 }
