@@ -19,8 +19,9 @@
 
 ## Other rules
 - A first installment has all of the data and at least 256 bits of parity, but never all of the parity. A new sender starts at a code rate of one half, or lower if `max_payload` is 16 or less.
-- The sender learns from whether frames decoded, and from how many rounds that took. Once a report shows that a frame lost an installment or its buffer, that frame teaches it nothing more.
-- A follow-up teaches the sender nothing if, of the first installments that it has learned from since that frame's, more decoded than failed. So a brief fade only makes the frames that met it dear.
+- The sender learns from whether frames decoded, from how many rows, and in how many rounds. A report that shows a loss teaches it nothing.
+- A frame that has lost an installment or its buffer only teaches by failing with at least twice the data's size in rows, or by decoding with more than that. Less can fail in clear sky.
+- A follow-up teaches the sender nothing if, of the first installments that it has learned from since that frame's start, more decoded than failed. A frame starts again whenever a report shows that the receiver holds none of it. So a brief fade only makes the frames that met it dear.
 - A follow-up makes up what the receiver lacks, and adds at least an eighth to what it holds, rounded down to 64-bit rows, up to one codeword. For a frame with no data, it aims at no less than twice the data's size. After the last parity row, the codeword starts again.
 - A frame whose first installment was lost, or found no buffer, is rebuilt from parity. Its data isn't sent again while any parity is unsent.
 - A copy of an installment that's already in its frame's buffer adds nothing, if it's one of that frame's latest 128. Attempt numbers wrap at 256, so an older copy is counted again, and can cost one extra try.

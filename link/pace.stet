@@ -30,19 +30,21 @@ pub fn Pace.first_rows(self) -> Size {
   @data_rows + @parity.ceil().to_int_clamped(passes, @data_rows * passes - 1)
 }
 
+// Parity says nothing without the data until neighboring rows of it have come, which takes about
+// this many however clear the channel is. Past that, it hardly matters which rows a frame has.
+fn Pace.rows_without_data(self) -> Size { 2 * @data_rows }
+
 // How many more rows to send, when the receiver couldn't decode the frame from what it holds.
 pub fn Pace.further_rows(self, held: Held) -> Size {
   claim 1 <= result <= @data_rows * (passes + 1)
 
-  // Parity says nothing without the data until neighboring rows of it have come, which takes about
-  // twice the size of the data however clear the channel is.
-  wanted = if held.has_data { @first_rows() } else { max(@first_rows(), 2 * @data_rows) }
+  wanted = if held.has_data { @first_rows() } else { max(@first_rows(), @rows_without_data()) }
 
   // Each try costs a round trip, so add enough to make a difference: an eighth is 0.6 dB or more.
   max(wanted - held.rows, Int(held.rows) / 8).clamp(1, @data_rows * (passes + 1))
 }
 
-// Learns from what became of a frame, when the receiver had all `rows` that were sent of it.
+// Learns from what became of a frame, when the receiver tried it with this many rows.
 pub fn Pace.learn(edit self, rows: Size, outcome: Outcome) {
   parity = F64(rows - @data_rows)
   match outcome {
@@ -52,6 +54,12 @@ pub fn Pace.learn(edit self, rows: Size, outcome: Outcome) {
     :no_room => @raise_toward(parity * 1.6)
     :delivered_earlier => {}
   }
+}
+
+// Whether the outcome shows what the channel needs, though the frame lacks some rows that were
+// sent. One that decodes from the least that it's ever rebuilt with may have needed far less.
+pub fn Pace.is_telling_despite_loss(self, rows: Size, outcome: Outcome) -> Bool {
+  if outcome is :decoded(_) { rows > @rows_without_data() } else { rows >= @rows_without_data() }
 }
 
 // The fewer rounds a frame took, the more parity it had to spare. So the sender can find the edge

@@ -18,11 +18,15 @@ type Frame {
   // What the receiver held when it asked for more, until that's been answered.
   request: Held? = none,
   is_delivered: Bool = false,
-  can_teach: Bool = true,
+  // How many of the rows that were sent the receiver lacks, once a report has shown any loss.
+  rows_lost: Int? = none,
   needed_buffer: Bool = false,
-  // For each first installment that's been reported on since this frame's, whether it decoded.
+  // For each first installment that's been reported on since this frame's start, whether it
+  // decoded.
   later_firsts: List<Bool> = [],
 }
+
+fn Frame.rows_arrived(self) -> Int { @rows_sent - (@rows_lost else 0) }
 
 type PlainSender {
   frames: List<Frame> = [],
@@ -90,18 +94,23 @@ fn PlainSender.hear(edit self, report: Report) {
   var is_first = false
   if report.attempt == u8.wrap(frame.tries - 1) and frame.request is none {
     was_in_air = frame.deadline.take() is not none
+    var shows_loss = false
     if report.outcome is :needs_more(held) {
       frame.request = held
-      if held.rows != frame.rows_sent { frame.can_teach = false }
+      shows_loss = held.rows != frame.rows_arrived()
+      if shows_loss { frame.rows_lost = frame.rows_sent - held.rows }
     }
 
-    is_first = frame.can_teach and frame.tries == 1
-    if is_first { frame.later_firsts.clear() }
+    rows = frame.rows_arrived()
+    is_first = frame.rows_lost is none and frame.tries == 1
+    if frame.tries == 1 or rows == 0 { frame.later_firsts.clear() }
     was_unlucky = 2 * frame.later_firsts.count(decoded => decoded) > frame.later_firsts.size
-    if frame.can_teach and not was_unlucky { @pace.learn(frame.rows_sent, report.outcome) }
+    has_enough = frame.rows_lost is none or rows > 10 or (rows == 10 and not is_delivered)
+    if has_enough and not shows_loss and not was_unlucky { @pace.learn(rows, report.outcome) }
     if report.outcome is :no_room {
       frame.request = Held { rows: 0, has_data: false }
-      frame.can_teach = false
+      frame.rows_lost = frame.rows_sent
+      frame.later_firsts.clear()
       @demand = max(@demand - 1, 1)
       if was_in_air and @limit > 1 { @limit -= 1 }
       @limit = min(@limit, @demand)
@@ -126,7 +135,8 @@ fn PlainSender.any_report(self, edit rng: random.Rng) -> Report? {
   frame = try @frames.get(serial)
   if frame.tries == 0 { return none }
 
-  rows = try rng.choice([0, frame.rows_sent - 1, frame.rows_sent, frame.rows_sent + 1])
+  sent = frame.rows_sent
+  rows = try rng.choice([0, sent - 1, sent, sent + 1, frame.rows_arrived()])
   outcome: Outcome = match rng.below(8) {
     0 => :decoded(rng.below(25))
     1 => :delivered_earlier

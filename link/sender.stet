@@ -79,7 +79,7 @@ pub type Sender {
   claim @contenders == @frames.values().count(frame => frame.stage.contends())
 
   // Each frame counts toward the lead once at most.
-  claim @lead.abs() + @frames.values().count(frame => frame.lead_at_first is none) <= @next_serial
+  claim @lead.abs() + @frames.values().count(frame => frame.lead_at_start is none) <= @next_serial
 
   // These are why a quiet sender only polls, and not too soon. A silence began with the oldest
   // frame that had something to send, and what went out last stays in the air until its deadline.
@@ -100,13 +100,15 @@ type Pending {
   outgoing: Outgoing,
   attempt: u8 = 0,
   stage: Stage = :unsent,
-  // Whether the receiver has all that was sent. If not, the outcome doesn't show what the channel
-  // needs.
+  // How many rows the receiver will hold, if it gets the latest installment and keeps its buffer.
+  rows_expected: Size = 0,
+  // Whether that has always been all that were sent.
   is_intact: Bool = true,
   // Whether the latest installment builds on evidence in the receiver's pool.
   uses_buffer: Bool = false,
-  // The sender's lead, just after it learned what became of this frame's first installment.
-  lead_at_first: Int? = none,
+  // The sender's lead, just after it learned what became of this frame's first installment, or last
+  // heard that the receiver held none of the frame.
+  lead_at_start: Int? = none,
 }
 
 type Stage = unsent | waiting_until(Duration) | overdue | needs_more(Held)
@@ -319,6 +321,7 @@ pub fn Sender.next_installment(edit self, now: Duration) -> Installment? {
     }
 
     rows = frame.outgoing.next_rows(@code, count, edit @codeword)
+    frame.rows_expected += count
     if not frame.stage.contends() {
       @contenders += 1
       @demand += 1
@@ -480,18 +483,33 @@ internal spec fn Sender.settles(self, message: [u8], serial: Serial) -> Bool {
 }
 
 fn Pending.teach(edit self, edit pace: Pace, edit lead: Int, outcome: Outcome) {
-  if outcome is :needs_more(held) and held.rows != @outgoing.rows_sent { @is_intact = false }
-  if not @is_intact { return }
+  // Some of the frame went missing, so this outcome doesn't show what the channel needs.
+  if outcome is :needs_more(held) and held.rows != @rows_expected {
+    @note_loss(held.rows, lead)
+    return
+  }
 
-  if @lead_at_first is none {
+  if @lead_at_start is none {
     lead += if outcome is :decoded(_) | :delivered_earlier { 1 } else { -1 }
-    @lead_at_first = lead
+    @lead_at_start = lead
   }
 
   // Follow-ups are what show how deep a fade is. But if most first installments have decoded since
-  // this frame's failed, the fade is over, and what the frame still needs says nothing of the rest.
-  if @lead_at_first is some(before) and lead <= before { pace.learn(@outgoing.rows_sent, outcome) }
-  if outcome is :no_room { @is_intact = false }
+  // this frame's start, the fade is over, and what the frame still needs says nothing of the rest.
+  is_typical = @lead_at_start is some(before) and lead <= before
+
+  // A storm can cost every frame in the air an installment or its buffer. No new frame starts until
+  // those are through, so the sender has to learn of the storm from them.
+  is_telling = @is_intact or pace.is_telling_despite_loss(@rows_expected, outcome)
+  if is_typical and is_telling { pace.learn(@rows_expected, outcome) }
+  if outcome is :no_room { @note_loss(0, lead) }
+}
+
+// The receiver turns out to hold this many rows. If that's none, the frame starts again.
+fn Pending.note_loss(edit self, rows_held: Size, lead: Int) {
+  @is_intact = false
+  @rows_expected = rows_held
+  if rows_held == 0 or @lead_at_start is none { @lead_at_start = lead }
 }
 
 fn is_older(a: Serial, b: Serial) -> Bool { a < b }

@@ -122,7 +122,7 @@ test "a failure lowers the code rate once, and a success with parity to spare ra
   expect passed.pace != Pace.new(17) and passed.code_rate() >= 0.5
 }
 
-test "nothing is learned about the channel from a frame that lost an installment" {
+test "nothing is learned from a lost installment, or from a rebuild that decodes at its least" {
   var sender = waiting_sender()
   sender.tell(0, 0, :needs_more(nothing_held))
   _ = sender.next_header(0s)
@@ -130,15 +130,31 @@ test "nothing is learned about the channel from a frame that lost an installment
   expect sender.pace == Pace.new(17)
 }
 
-test "a frame that lost its buffer teaches that, and then nothing more" {
+test "a frame that lost its buffer teaches that, and then by the rows that it's rebuilt from" {
   var sender = waiting_sender()
   sender.tell(0, 0, :no_room)
-  taught = sender.pace
+  var taught = copy sender.pace
   expect taught != Pace.new(17)
 
-  _ = sender.next_header(0s)
-  sender.tell(0, 1, each(Outcome.decoded(9), :no_room))
+  expect sender.next_header(0s)?.rows == 37
+  outcome = each(Outcome.decoded(9), :no_room, :needs_more(Held { rows: 37, has_data: false }))
+  sender.tell(0, 1, outcome)
+  taught.learn(37, outcome)
   expect sender.pace == taught
+}
+
+test "a rebuild that fails lowers the code rate, unless first installments are getting through" {
+  var sender = waiting_sender()
+  _ = sender.send("second")
+  _ = sender.next_header(0s)
+  sender.tell(0, 0, :needs_more(nothing_held))
+  expect sender.next_header(0s)?.rows == 34
+
+  is_clear = each(false, true)
+  if is_clear { sender.tell(1, 0, :decoded(5)) }
+  rate = sender.code_rate()
+  sender.tell(0, 1, :needs_more(Held { rows: 34, has_data: false }))
+  expect if is_clear { sender.code_rate() == rate } else { sender.code_rate() < rate }
 }
 
 // Transmits all that it can, and returns the serials.

@@ -1,5 +1,6 @@
 // Checks how the link follows storms, and what losses and a fade cost. Each storm comes after 20 s
 // at 6 dB, and the sender is topped up every 10 ms.
+import cores
 import harq { Settings }
 import harq/hop { Hop, Options, PacketHop, Totals }
 
@@ -100,9 +101,9 @@ fn check(holds: Bool, fault: Str) {
 }
 
 fn main() {
-  for seed in 1..=3 {
+  _ = cores.map([1, 2, 3], seed => {
     check_false_alarms(seed)
     for fall in [0s, 1s, 2s, 5s, 10s] { check_packets(Storm { snr_db: -7.0, fall }, seed) }
     check_small_pools(seed)
-  }
+  })
 }
