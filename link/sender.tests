@@ -246,3 +246,14 @@ test "time spent idle is no silence" {
   for _ in 0..3 { _ = sender.send("late") }
   expect sender.flush_at(1h) == "first 1, first 2, first 3"
 }
+
+test "frames that are delivered at once leave nothing behind, however long the timeout" {
+  var sender = Sender.new(Settings { session: 3, max_payload: 8, window: 1024 }, 1_000_000s)
+  for serial in 0..20_000 {
+    _ = sender.send("8 bytes.")
+    _ = sender.next_installment(serial * 1ms)
+    sender.tell(serial, 0, :decoded(0))
+  }
+
+  expect sender.timers.size <= 2 * 1024
+}
