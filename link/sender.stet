@@ -75,8 +75,11 @@ pub type Sender {
     }
   }
   claim @waiting == @frames.values().count(frame => frame.stage is :waiting_until(_))
-  claim @max_waiting >= 1
+  claim 1 <= @max_waiting <= @settings.window
   claim @contenders == @frames.values().count(frame => frame.stage.contends())
+
+  // There are never more than two windows of timers, whatever the timeout.
+  claim @waiting <= @settings.window and @timers.size <= @waiting + @settings.window
 
   // Each frame counts toward the lead once at most.
   claim @lead.abs() + @frames.values().count(frame => frame.lead_at_start is none) <= @next_serial

@@ -1,3 +1,4 @@
+import random
 import ./wire { Report, read_header, write_report }
 
 // A block has 17 rows, and a first installment starts at 34.
@@ -256,4 +257,26 @@ test "frames that are delivered at once leave nothing behind, however long the t
   }
 
   expect sender.timers.size <= 2 * 1024
+}
+
+// These are all of the sender's collections. Frames may be stuck or retried for any length of time,
+// and the clock may stand still.
+test "the sender's size is bounded by its window, whatever it's told and when" (seed: u16) {
+  var rng = random.new(seed), now = 0s, sent = List<Header>()
+  window = 1 + rng.below(6)
+  var sender = Sender.new(Settings { session: 3, max_payload: 8, window }, each(1s, 1_000_000s))
+  step = each(0s, 1ms, 400ms)
+  delivery_chance = try rng.choice([0.0, 0.1, 0.9])
+  for _ in 0..300 {
+    now += step
+    if sender.has_room() { _ = sender.send("") }
+    if sender.next_header(now) is some(header) { sent.push(header) }
+
+    header = try rng.choice(sent.last_items(window))
+    failure = try rng.choice([held_first, :no_room])
+    outcome = if rng.chance(delivery_chance) { Outcome.decoded(1) } else { failure }
+    sender.tell(header.serial, header.attempt, outcome)
+    expect sender.frames.size <= window
+    expect sender.timers.size <= 2 * window and sender.ready.size <= 2 * window
+  }
 }
