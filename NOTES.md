@@ -16,6 +16,7 @@
 10. The backlog never passes its limit.
 11. A receiver of packets never keeps more than a window of decoded frames and one unfinished packet.
 12. Every rule for frames, above or below, also holds on a link that carries packets.
+13. The sender's memory for frames is bounded by its window and frame size, whatever its timeout and however much it has sent.
 
 ## Other rules
 - A first installment has all of the data and at least 256 bits of parity, but never all of the parity. A new sender starts at a code rate of one half, or lower if `max_payload` is 16 or less.

@@ -474,7 +474,26 @@ pub fn Sender.hear_report(edit self, message: [u8]) fails BadReport {
   if was_waiting {
     @waiting -= 1
     if @frames.has(report.serial) { @ready.push(report.serial, is_older) }
+
+    // The frame's timer is left to run out, which takes too long if the timeout is huge.
+    if @timers.size > @waiting + @settings.window { @timers = running_timers(@frames) }
   }
+}
+
+// The timers of just the frames that are waiting, in order.
+fn running_timers(frames: Map<Serial, Pending>) -> Deque<Timer> {
+  claim result.size == frames.values().count(frame => frame.stage is :waiting_until(_))
+  claim every serial, frame in frames {
+    if frame.stage is :waiting_until(deadline) { result.items().has(Timer { serial, deadline }) }
+  }
+
+  var timers = List<Timer>()
+  for serial, frame in frames {
+    if frame.stage is :waiting_until(deadline) { timers.push(Timer { serial, deadline }) }
+  }
+
+  timers.sort_by(timer => timer.deadline)
+  Deque.of(timers)
 }
 
 // Whether the message is a report that this frame was delivered.
