@@ -280,3 +280,29 @@ test "the sender's size is bounded by its window, whatever it's told and when" (
     expect sender.timers.size <= 2 * window and sender.ready.size <= 2 * window
   }
 }
+
+// A report can only count to 65,535. Past that, the sender can't tell if an installment was lost.
+test "a follow-up adds an eighth to all that's held, and no more than it needs, at any size" (
+  seed: u16,
+) {
+  var rng = random.new(seed), held = 0, unreported_losses = 0
+  max_payload = try rng.choice([1 + rng.below(65_535), 1 + rng.below(2000), 65_535])
+  var sender = Sender.new(Settings { session: 3, max_payload, window: 1 }, 1s)
+  _ = sender.send("")
+  for _ in 0..40 {
+    header = try sender.next_header(0s)
+    expect header.rows >= min(held / 8, sender.code.rows())
+    expect held < sender.code.rows() or header.rows <= (held + unreported_losses) / 8
+
+    if rng.chance(0.03) {
+      (held, unreported_losses) = (0, 0)
+    } else if rng.chance(0.9) {
+      held += header.rows
+    } else if held >= 65_535 {
+      unreported_losses += header.rows
+    }
+
+    rows = u16(min(held, 65_535))
+    sender.tell(0, header.attempt, :needs_more(Held { rows, has_data: true }))
+  }
+}
