@@ -24,6 +24,7 @@
 - A frame that has lost an installment or its buffer only teaches by failing with at least twice the data's size in rows, or by decoding with more than that. Less can fail in clear sky.
 - A follow-up teaches the sender nothing if, of the first installments that it has learned from since that frame's start, more decoded than failed. A frame starts again whenever a report shows that the receiver holds none of it. So a brief fade only makes the frames that met it dear.
 - A follow-up makes up what the receiver lacks, and adds at least an eighth to what it holds, rounded down to 64-bit rows, up to one codeword. For a frame with no data, it aims at no less than twice the data's size. After the last parity row, the codeword starts again.
+- A report only counts to 65,535 rows. Past that, the sender takes all that it has sent since the last exact count to be held.
 - A frame whose first installment was lost, or found no buffer, is rebuilt from parity. Its data isn't sent again while any parity is unsent.
 - A copy of an installment that's already in its frame's buffer adds nothing, if it's one of that frame's latest 128. Attempt numbers wrap at 256, so an older copy is counted again, and can cost one extra try.
 - The oldest frame that has something to send goes first.

@@ -6,7 +6,7 @@
 // overshoot.
 import ../coding/code { DataRows, passes }
 import ../coding/decoder { Rounds }
-import ./wire { Held, Outcome }
+import ./wire { Outcome }
 
 // How far the estimate moves toward each suggestion. A failure costs a round trip and a buffer, so
 // it counts for more.
@@ -35,13 +35,13 @@ pub fn Pace.first_rows(self) -> Size {
 fn Pace.rows_without_data(self) -> Size { 2 * @data_rows }
 
 // How many more rows to send, when the receiver couldn't decode the frame from what it holds.
-pub fn Pace.further_rows(self, held: Held) -> Size {
+pub fn Pace.further_rows(self, rows_held: Size, has_data: Bool) -> Size {
   claim 1 <= result <= @data_rows * (passes + 1)
 
-  wanted = if held.has_data { @first_rows() } else { max(@first_rows(), @rows_without_data()) }
+  wanted = if has_data { @first_rows() } else { max(@first_rows(), @rows_without_data()) }
 
   // Each try costs a round trip, so add enough to make a difference: an eighth is 0.6 dB or more.
-  max(wanted - held.rows, Int(held.rows) / 8).clamp(1, @data_rows * (passes + 1))
+  max(wanted - rows_held, rows_held / 8).clamp(1, @data_rows * (passes + 1))
 }
 
 // Learns from what became of a frame, when the receiver tried it with this many rows.

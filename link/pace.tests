@@ -1,20 +1,22 @@
+import ./wire { Held }
+
 test "a further installment makes up what's missing, and grows with what has failed" {
   pace = Pace.new(100)
   expect pace.first_rows() == 200
-  expect pace.further_rows(Held { rows: 200, has_data: true }) == 25
-  expect pace.further_rows(Held { rows: 120, has_data: true }) == 80
-  expect pace.further_rows(Held { rows: 0, has_data: false }) == 200
-  expect pace.further_rows(Held { rows: 65_535, has_data: true }) == 500
+  expect pace.further_rows(200, has_data: true) == 25
+  expect pace.further_rows(120, has_data: true) == 80
+  expect pace.further_rows(0, has_data: false) == 200
+  expect pace.further_rows(65_535, has_data: true) == 500
 }
 
 test "a frame with no data is brought up to twice the data's size, or more on a poor channel" {
   clear = Pace { data_rows: 100, parity: 10.0 }
-  expect clear.further_rows(Held { rows: 0, has_data: false }) == 200
-  expect clear.further_rows(Held { rows: 50, has_data: false }) == 150
-  expect clear.further_rows(Held { rows: 50, has_data: true }) == 60
+  expect clear.further_rows(0, has_data: false) == 200
+  expect clear.further_rows(50, has_data: false) == 150
+  expect clear.further_rows(50, has_data: true) == 60
 
   poor = Pace { data_rows: 100, parity: 250.0 }
-  expect poor.further_rows(Held { rows: 50, has_data: false }) == 300
+  expect poor.further_rows(50, has_data: false) == 300
 }
 
 test "a round trip's worth of like outcomes corrects the estimate once, and not once for each" {

@@ -74,7 +74,7 @@ fn PlainSender.choose_header(edit self, now: Duration) -> Header? {
   var rows = 0
   if frame.tries == 0 { rows = @pace.first_rows() }
   if frame.request.take() is some(held) {
-    rows = @pace.further_rows(held)
+    rows = @pace.further_rows(held.rows, held.has_data)
     frame.needed_buffer = held.rows > 0
   }
 

@@ -5,7 +5,7 @@ import ./buffer { nothing_held }
 import ./outgoing { Outgoing, row_after }
 import ./pace { Pace }
 import ./settings { Settings }
-import ./wire { Header, Held, Message, Outcome, read_header, read_report, write_header }
+import ./wire { Header, Held, Message, Outcome, max_held, read_header, read_report, write_header }
 
 // How many timeouts a silence lasts before the sender goes quiet.
 const patience = 3
@@ -104,6 +104,7 @@ type Pending {
   attempt: u8 = 0,
   stage: Stage = :unsent,
   // How many rows the receiver will hold, if it gets the latest installment and keeps its buffer.
+  // Unlike a report's count, this goes on past `max_held`.
   rows_expected: Size = 0,
   // Whether that has always been all that were sent.
   is_intact: Bool = true,
@@ -316,7 +317,7 @@ pub fn Sender.next_installment(edit self, now: Duration) -> Installment? {
       :needs_more(held) => {
         frame.attempt +%= 1
         frame.uses_buffer = held.rows > 0
-        @pace.further_rows(held)
+        @pace.further_rows(frame.rows_expected, held.has_data)
       }
       // It may be only the report that was lost, and a poll is the cheapest way to find out.
       :overdue => 0
@@ -506,7 +507,7 @@ internal spec fn Sender.settles(self, message: [u8], serial: Serial) -> Bool {
 
 fn Pending.teach(edit self, edit pace: Pace, edit lead: Int, outcome: Outcome) {
   // Some of the frame went missing, so this outcome doesn't show what the channel needs.
-  if outcome is :needs_more(held) and held.rows != @rows_expected {
+  if outcome is :needs_more(held) and held.rows != min(@rows_expected, max_held) {
     @note_loss(held.rows, lead)
     return
   }

@@ -29,7 +29,9 @@ pub data Header {
   rows: u16,
 }
 
-// How much evidence the receiver has for a frame. A count of 65,535 means at least that many rows.
+pub const max_held = 65_535
+
+// How much evidence the receiver has for a frame. A count of `max_held` means at least that many.
 pub data Held { rows: u16, has_data: Bool }
 
 pub type Outcome =
