@@ -215,6 +215,37 @@ test "each installment that arrives counts just once, among losses, stragglers a
   }
 }
 
+// Hands over an installment or a poll that says nothing of any bit.
+fn hear_blank(edit receiver: Receiver, installment: Installment) -> Message {
+  receiver.receive(installment.header, List.filled(installment.bits.size * 8, i8(0))).report
+}
+
+fn rows_in(report: Message) -> Int {
+  some(:needs_more(held)) =
+    wire.read_report(link, report, 0)?.outcome else panic("a blank frame is never delivered")
+  held.rows
+}
+
+test "a very late poll doesn't make a copy of the last follow-up count" {
+  var world = new_world()
+  world.send()
+  first = try world.transmit()
+  world.now = 1s
+  poll = try world.transmit()
+  world.sender.hear_report(hear_blank(edit world.receiver, first))
+  for _ in 1..=300 {
+    world.now += 600ms
+    follow_up = try world.transmit()
+    report = hear_blank(edit world.receiver, follow_up)
+    world.sender.hear_report(report)
+
+    var receiver = copy world.receiver
+    for late in [poll, follow_up] {
+      expect rows_in(hear_blank(edit receiver, late)) == rows_in(report)
+    }
+  }
+}
+
 test "a whole window gets through after a long blackout or jamming, with one buffer" {
   signal = each(Signal.blacked_out, :jammed)
   var world = new_world()
