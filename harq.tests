@@ -246,6 +246,38 @@ test "a very late poll doesn't make a copy of the last follow-up count" {
   }
 }
 
+test "no late poll or installment, of any age, lets a copy of a recent one count" (seed: u8) {
+  var world = new_world(), rng = random.new(seed), arrived = List<Installment?>()
+  loss = try rng.choice([0.0, 0.3])
+  world.send()
+  for _ in 0..600 {
+    // Every installment has a poll too, whether or not it's lost.
+    installment = try world.transmit()
+    world.now += 1s
+    poll = try world.transmit()
+    is_lost = rng.chance(loss)
+    arrived.push(if is_lost { none } else { installment })
+    if not is_lost { _ = hear_blank(edit world.receiver, installment) }
+    report = hear_blank(edit world.receiver, poll)
+    world.sender.hear_report(report)
+
+    var receiver = copy world.receiver
+    late = try rng.choice(world.installments)
+    rows = rows_in(hear_blank(edit receiver, late))
+    if late.bits.is_empty() {
+      expect rows == rows_in(report)
+
+      // Late polls can also add up, so they go to the real receiver too.
+      _ = hear_blank(edit world.receiver, late)
+    }
+
+    latest = arrived.last_items(128)
+    for repeat in [latest[0], try rng.choice(latest), latest[latest.size - 1]] {
+      if repeat is some(again) { expect rows_in(hear_blank(edit receiver, again)) == rows }
+    }
+  }
+}
+
 test "a whole window gets through after a long blackout or jamming, with one buffer" {
   signal = each(Signal.blacked_out, :jammed)
   var world = new_world()
