@@ -1,6 +1,7 @@
 # Notes
 
 ## Open questions
+- **Should a whole wrap of old polls be taken for new ones?** If a frame has had over 240 tries, and the polls from all that long ago arrive together and in order, they're the same bytes as polls for new installments that were lost. The receiver takes them for those, so after about 120 a copy of a recent installment can count again. If it ignored polls, it would drop new installments as copies after a long run of losses. Only a wider attempt number could tell the two apart.
 - **What should happen when the backlog's limit is lowered below what the backlog holds?** The ticket allows any limit, and has no case for this. Taking it would break rule 10, and dropping packets to fit would break rule 8, so for now the change is refused. A storm often finds the backlog full, so README.md shows how to step the limit down as the backlog drains. If rule 10 may become "no offer takes the backlog over its limit", one call could do it.
 
 ## Rules that must always hold
@@ -26,7 +27,8 @@
 - A follow-up makes up what the receiver lacks, and adds at least an eighth to what it holds, rounded down to 64-bit rows, up to one codeword. For a frame with no data, it aims at no less than twice the data's size. After the last parity row, the codeword starts again.
 - A report only counts to 65,535 rows. Past that, the sender takes all that it has sent since the last exact count to be held.
 - A frame whose first installment was lost, or found no buffer, is rebuilt from parity. Its data isn't sent again while any parity is unsent.
-- A copy of an installment that's already in its frame's buffer adds nothing, if it's one of that frame's latest 128. Attempt numbers wrap at 256, so an older copy is counted again, and can cost one extra try.
+- A copy of an installment that's already in its frame's buffer adds nothing, if it's one of that frame's latest 128. Attempt numbers wrap at 256, so a copy that's nearly that old is counted again, and can cost one extra try.
+- A poll changes neither a frame's evidence nor its count of rows, however late it is. It only shows how far the frame's attempt numbers have got.
 - The oldest frame that has something to send goes first.
 - If a report is overdue, the sender polls with a bare header, once in each timeout, until it goes quiet. A poll counts as a frame in the air, so it may have to wait its turn.
 - A silence starts with the first installment or poll that the sender hands out after it last accepted a report, or after it was made. So time spent idle is no silence.

@@ -246,9 +246,9 @@ test "a very late poll doesn't make a copy of the last follow-up count" {
   }
 }
 
-test "no late poll or installment, of any age, lets a copy of a recent one count" (seed: u8) {
-  var world = new_world(), rng = random.new(seed), arrived = List<Installment?>()
-  loss = try rng.choice([0.0, 0.3])
+test "no late poll or installment, of any age, lets a copy of a recent one count" {
+  var world = new_world(), rng = random.new(each(0..6)), arrived = List<Installment?>()
+  loss = each(0.0, 0.3)
   world.send()
   for _ in 0..600 {
     // Every installment has a poll too, whether or not it's lost.

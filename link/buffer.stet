@@ -4,6 +4,10 @@ import ../coding/code { row_bits }
 import ../coding/confidence { Confidence, accumulate, combined, is_capped }
 import ./wire { Header, Held }
 
+// How many attempt numbers are kept free ahead of the newest. It's more than one in case a report
+// that's a whole wrap late makes the sender skip some.
+const lookahead: u8 = 8
+
 pub type Buffer {
   // This is a whole serial, and not the frame number that wraps.
   pub readonly owner: Serial?,
@@ -11,6 +15,8 @@ pub type Buffer {
   pub readonly held: Held,
   // For each attempt number, whether its installment is in the evidence.
   pub readonly is_added: [Bool; 256],
+  // The furthest attempt number that's been freed for its next use.
+  pub readonly last_free: u8,
 }
   claim is_capped(@evidence)
   claim every method { @evidence.size == old @evidence.size }
@@ -29,10 +35,11 @@ pub fn Buffer.new(rows: u16) -> Buffer {
   claim result.owner is none and result.evidence.size == rows * row_bits
 
   evidence = List.filled(Int(rows) * row_bits, i8(0))
-  Buffer { owner: none, evidence, held: nothing_held, is_added: [false; 256] }
+  Buffer { owner: none, evidence, held: nothing_held, is_added: [false; 256], last_free: 0 }
 }
 
-pub fn Buffer.assign(edit self, serial: Serial) {
+// `attempt` is the first to be heard. It may be a straggler, so half a turn ahead of it is free.
+pub fn Buffer.assign(edit self, serial: Serial, attempt: u8) {
   claim @owner == serial and @held == nothing_held and every is_added in @is_added { not is_added }
   claim every c in @evidence { c == 0 }
 
@@ -40,6 +47,7 @@ pub fn Buffer.assign(edit self, serial: Serial) {
   @owner = serial
   @held = nothing_held
   @is_added.fill(false)
+  @last_free = attempt +% 128
 }
 
 pub fn Buffer.release(edit self) {
@@ -69,15 +77,24 @@ pub spec fn Buffer.adds_up_to(
   }
 }
 
-// Attempt numbers wrap, so hearing one frees the number that's half a turn away for its next use.
-// None is missed, since the sender only moves on after a report on an installment or on its poll.
+// Attempt numbers wrap, so each is freed just before its next use. The frame never jumps that
+// far, since the sender only moves on after a report on an installment or on its poll.
 pub fn Buffer.hear_attempt(edit self, attempt: u8) {
-  claim identical(self, Buffer { ..old self, is_added: @is_added })
-  claim every number in 0..256 {
-    @is_added[number] == ((old @is_added)[number] and (number - attempt).abs() != 128)
+  claim identical(self, Buffer { ..old self, is_added: @is_added, last_free: @last_free })
+
+  // However late a message is, it can only free the few numbers that were last used longest ago.
+  claim @last_free
+    == if old @last_free -% attempt < lookahead { attempt +% lookahead } else { old @last_free }
+  claim every number: u8 {
+    is_freed = number -% old @last_free -% 1 < @last_free -% old @last_free
+    @is_added[number] == ((old @is_added)[number] and not is_freed)
   }
 
-  @is_added[attempt +% 128] = false
+  if @last_free -% attempt >= lookahead { return }
+  for _ in 0..lookahead - (@last_free -% attempt) {
+    @last_free +%= 1
+    @is_added[@last_free] = false
+  }
 }
 
 // Adds an installment's confidences, unless they've been added already.

@@ -69,7 +69,7 @@ pub fn Pool.add(edit self, header: Header, heard: [Confidence]) -> Size {
 
   at = @find(header.serial) else @find(none) else panic("a buffer is always left free")
   edit buffer = @buffers[at]
-  if buffer.owner is none { buffer.assign(header.serial) }
+  if buffer.owner is none { buffer.assign(header.serial, header.attempt) }
   buffer.add(header, heard)
   at
 }
@@ -78,7 +78,9 @@ pub fn Pool.add(edit self, header: Header, heard: [Confidence]) -> Size {
 pub fn Pool.hear_poll(edit self, header: Header) {
   claim every i, before in old @buffers {
     if before.owner == header.serial {
-      @buffers[i].owner == before.owner and @buffers[i].evidence == before.evidence
+      @buffers[i].owner == before.owner
+        and @buffers[i].evidence == before.evidence
+        and @buffers[i].held == before.held
     } else {
       identical(@buffers[i], before)
     }

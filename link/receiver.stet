@@ -127,7 +127,9 @@ pub fn Receiver.receive(edit self, message: [u8], heard: [Confidence]) -> Recept
       before = (old @pool).buffers[i]
       if incoming is some(its) and its.serial == serial and succeeds {
         if heard.is_empty() {
-          buffer.owner == before.owner and buffer.evidence == before.evidence
+          buffer.owner == before.owner
+            and buffer.evidence == before.evidence
+            and buffer.held == before.held
         } else {
           (old @pool).adds_up_to(its, heard, buffer.evidence)
         }
