@@ -1,5 +1,7 @@
 # Reviews
 
+The bugs in these two reviews have since been fixed, and the owner has settled their questions.
+
 ## 2027-01-07, of d4fe7a8
 
 Three bugs, all in cost or timing. Nothing that I tried lost, repeated or changed a frame or a packet within a session, or caused a panic.
