@@ -1,8 +1,7 @@
 # Notes
 
 ## Open questions
-- **Should a whole wrap of old polls be taken for new ones?** If a frame has had over 240 tries, and the polls from all that long ago arrive together and in order, they're the same bytes as polls for new installments that were lost. The receiver takes them for those, so after about 120 a copy of a recent installment can count again. If it ignored polls, it would drop new installments as copies after a long run of losses. Only a wider attempt number could tell the two apart.
-- **What should happen when the backlog's limit is lowered below what the backlog holds?** The ticket allows any limit, and has no case for this. Taking it would break rule 10, and dropping packets to fit would break rule 8, so for now the change is refused. A storm often finds the backlog full, so README.md shows how to step the limit down as the backlog drains. If rule 10 may become "no offer takes the backlog over its limit", one call could do it.
+- **Should a whole wrap of old polls be taken for new ones?** If a frame has had over 240 tries, and its polls from that long ago arrive together and in order, they're the same bytes as polls for new installments that were lost. The receiver takes them for those, so after about 120 a copy of a recent installment can count again. If it ignored polls, it would drop new installments as copies after a long run of losses. Only a wider attempt number could tell the two apart.
 
 ## Rules that must always hold
 1. No frame is delivered twice.

@@ -77,8 +77,8 @@ pub spec fn Buffer.adds_up_to(
   }
 }
 
-// Attempt numbers wrap, so each is freed just before its next use. The frame never jumps that
-// far, since the sender only moves on after a report on an installment or on its poll.
+// Attempt numbers wrap, so each is freed a little before its next use. The receiver hears every
+// attempt, since the sender only moves on after a report on an installment or on its poll.
 pub fn Buffer.hear_attempt(edit self, attempt: u8) {
   claim identical(self, Buffer { ..old self, is_added: @is_added, last_free: @last_free })
 
