@@ -398,6 +398,11 @@ fn Sender.expire_timers(edit self, now: Duration) {
 
   @clock = proof_only(max(now, @clock))
   while @timers.first() is some(timer) and timer.deadline <= now {
+    // If no timer is due, this loop never runs. Saying so saves the prover a long search.
+    invariant if (old self).timers_outlast(now) {
+      @timers_outlast(now) and @ready.items() == (old @ready).items() and @waiting == old @waiting
+    }
+
     decreases @timers.size
 
     if edit @frames.get(timer.serial) is some(frame)
