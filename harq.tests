@@ -288,3 +288,57 @@ test "a whole window gets through after a long blackout or jamming, with one buf
   world.settle()
   world.expect_finished()
 }
+
+test "a sender that restarts with a new session and the old receiver reject each other" {
+  var world = new_world()
+  world.send()
+  old_report = world.arrive(try world.transmit(), :clear)
+  expect world.delivered.has(0)
+
+  var restarted = Sender.new(Settings { ..link, session: 2 }, 1s), rejections = List<Text>()
+  expect restarted.send("8 bytes.") == 0
+  installment = try restarted.next_installment(0s)
+  restarted.hear_report(old_report) catch e { rejections.push("{e}") }
+  _ = hear_blank(edit world.receiver, installment) catch e { rejections.push("{e}") }
+  expect restarted.is_pending(0)
+  expect rejections == [
+    "the report is damaged, long out of date or from another link",
+    "the header is damaged, long out of date or from another link",
+  ]
+}
+
+test "while reports of failure come, follow-ups grow to a codeword and the sender isn't quiet" {
+  var world = new_world()
+  world.send()
+  rows = List.filled_by(100, turn => {
+    world.now = turn * 600ms
+    installment = world.transmit() else panic("the sender has gone quiet")
+    world.sender.hear_report(hear_blank(edit world.receiver, installment))
+    installment.bits.size / 8
+  })
+
+  expect rows[..26]
+    == [6, 1, 1, 1, 1, 1, 1, 1, 1, 1, 1, 2, 2, 2, 2, 3, 3, 3, 4, 4, 5, 5, 6, 7, 8, 9]
+  expect rows[26..].all(count => count == 10) and rows.sum() == 821
+}
+
+test "hard decisions get every frame through, and cost less with small confidences" {
+  (certainty, cost) = each((i8(4), (202, 936_384)), (i8(31), (723, 2_856_704)))
+  settings = Settings { session: 1, max_payload: 256 }
+  var sender = Sender.new(settings, 1s), receiver = Receiver.new(settings, 1)
+  var channel = Channel.new(1), installments = 0, bits = 0, payloads = List<Text>()
+  for _ in 0..200 {
+    _ = sender.send("x".repeat(256))
+    while sender.next_installment(0s) is some(installment) {
+      installments += 1
+      bits += installment.bits.size * 8
+      heard =
+        channel.carry(installment.bits, 0.0).map(c => if c < 0 { -certainty } else { certainty })
+      reception = receiver.receive(installment.header, heard)
+      if reception.frame is some(frame) { payloads.push(frame.payload.utf8_lossy()) }
+      sender.hear_report(reception.report)
+    }
+  }
+
+  expect payloads == List.filled(200, "x".repeat(256)) and (installments, bits) == cost
+}

@@ -149,6 +149,50 @@ test "changes of limit cost no symbols, and delay no packet" {
   expect steady.totals.payload_bytes > 0
 }
 
+// The next two tests give exact totals, so they notice any change in what a link does.
+const stormy_link = Settings { ..link, window: 16 }
+const stormy_options = Options { loss: 0.1, buffers: 2 }
+
+test "a lossy hop of frames has these totals after a storm" {
+  var hop = Hop.new(stormy_link, stormy_options)
+  for snr_db in [6.0, -7.0, 6.0] {
+    for _ in 0..200 {
+      while hop.sender.has_room() { _ = hop.send("x".repeat(64)) }
+      _ = hop.run(100ms, snr_db)
+    }
+  }
+
+  expect hop.totals == Totals {
+    symbols: 812_640,
+    installments: 643,
+    frames: 396,
+    payload_bytes: 25_344,
+    most_buffers_in_use: 2,
+  }
+}
+
+test "a lossy hop of packets has these totals after a storm" {
+  var hop = PacketHop.new(stormy_link, backlog_limit: 10_000, hold: 50ms, stormy_options)
+  for snr_db in [6.0, -7.0, 6.0] {
+    for _ in 0..200 {
+      loop {
+        _ = hop.offer("x".repeat(40)) catch :no_room { break }
+      }
+
+      _ = hop.run(100ms, snr_db)
+    }
+  }
+
+  expect hop.sender.confirmed() == 556
+  expect hop.totals == Totals {
+    symbols: 798_592,
+    installments: 608,
+    frames: 365,
+    payload_bytes: 22_240,
+    most_buffers_in_use: 2,
+  }
+}
+
 // Keeps the link busy for some seconds, and returns how many installments each frame took.
 fn Hop.work(edit self, seconds: Int, snr_db: F64) -> F64 {
   before = @totals

@@ -2,8 +2,8 @@
 import random
 import ./channel { Channel }
 import ./harq {
-  Confidence, HoldTime, Installment, Message, Packet, PacketReceiver, PacketReception, PacketSender,
-  Receiver, Sender, Settings,
+  BadReport, Confidence, HoldTime, Installment, Message, Packet, PacketReceiver, PacketReception,
+  PacketSender, Receiver, Sender, Settings,
 }
 
 const link = Settings { session: 1, max_payload: 100, window: 8 }
@@ -167,6 +167,28 @@ test "an end for packets and one for plain frames reject each other's installmen
   ends.offer(10, 0s)
   installment = ends.next(0s)
   expect plain_receiver.receive(installment.header, clearly(installment)) fails :bad_header
+}
+
+test "a sender of packets and one of frames reject each other's reports" {
+  settings = Settings { session: 1, max_payload: 8 }
+  var frame_sender = Sender.new(settings, 1s), frame_receiver = Receiver.new(settings, 1)
+  _ = frame_sender.send("a")
+  installment = try frame_sender.next_installment(0s)
+  of_frame = frame_receiver.receive(installment.header, clearly(installment))
+  expect of_frame.frame?.payload == copy "a".bytes
+
+  var ends = Ends { ..Ends.new(settings), receiver: PacketReceiver.new(settings, 1) }
+  _ = ends.sender.offer("a", 0s)
+  of_packet = ends.land(ends.next(0s))
+  expect of_packet.packets == [Packet { number: 0, payload: copy "a".bytes }]
+
+  expect frame_sender.hear_report(of_packet.report) fails BadReport {}
+  expect ends.sender.hear_report(of_frame.report) fails BadReport {}
+  expect frame_sender.is_pending(0) and ends.sender.is_pending(0) and ends.sender.confirmed() == 0
+
+  frame_sender.hear_report(of_frame.report)
+  ends.sender.hear_report(of_packet.report)
+  expect frame_sender.is_idle() and ends.sender.is_idle() and ends.sender.confirmed() == 1
 }
 
 test "a sender that was fooled into dropping a frame can't pile up more than a window behind it" {

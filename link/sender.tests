@@ -306,3 +306,24 @@ test "a follow-up adds an eighth to all that's held, and no more than it needs, 
     sender.tell(0, header.attempt, :needs_more(Held { rows, has_data: true }))
   }
 }
+
+test "a new sender starts at a code rate of one half, or lower for the smallest frames" {
+  (sizes, bits, rate) =
+    each(([1, 8], 384, 1.0 / 3.0), ([9, 16], 448, 3.0 / 7.0), ([17, 24], 512, 1.0 / 2.0))
+  for max_payload in sizes {
+    var sender = Sender.new(Settings { session: 1, max_payload }, 1s)
+    _ = sender.send("x")
+    expect (try sender.next_installment(0s)).bits.size * 8 == bits and sender.code_rate() == rate
+  }
+}
+
+test "a clock that goes back doesn't move a deadline" {
+  var sender = Sender.new(Settings { session: 1, max_payload: 8 }, 1s)
+  _ = sender.send("8 bytes.")
+  expect sender.next_header(10s)?.rows == 6
+  for now in [5s, 10_999ms] {
+    expect sender.next_header(now) is none and sender.next_deadline() == 11s
+  }
+
+  expect sender.next_header(11s)?.rows == 0 and sender.next_deadline() == 12s
+}
