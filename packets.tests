@@ -156,17 +156,17 @@ test "frames in the air don't count against a lower limit" {
   expect ends.sender.confirmed() == 2
 }
 
-test "an end for packets and one for plain frames reject each other's installments" {
+test "an end for packets and one for frames reject each other's installments" {
   var ends = Ends.new(link)
-  var plain_sender = Sender.new(link, 1s)
-  var plain_receiver = Receiver.new(link, 1)
-  _ = plain_sender.send("frame")
-  plain = plain_sender.next_installment(0s) else panic("the sender gave nothing")
-  expect ends.land(plain) fails :bad_header
+  var frame_sender = Sender.new(link, 1s)
+  var frame_receiver = Receiver.new(link, 1)
+  _ = frame_sender.send("frame")
+  of_frame = frame_sender.next_installment(0s) else panic("the sender gave nothing")
+  expect ends.land(of_frame) fails :bad_header
 
   ends.offer(10, 0s)
   installment = ends.next(0s)
-  expect plain_receiver.receive(installment.header, clearly(installment)) fails :bad_header
+  expect frame_receiver.receive(installment.header, clearly(installment)) fails :bad_header
 }
 
 test "a sender of packets and one of frames reject each other's reports" {

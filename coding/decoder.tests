@@ -53,12 +53,12 @@ test "nothing is found with too little evidence, or under another frame's name" 
   expect decoder.decode(id, [i8(0); 15 * 64]) is none
 }
 
-// The plain version: a bit at a time, in Ints that can't overflow, and with no rotated storage.
+// The slow model: a bit at a time, in Ints that can't overflow, and with no rotated storage.
 
-fn plain_xor(a: Int, b: Int) -> Int { a.sign() * b.sign() * min(a.abs(), b.abs()) }
+fn model_xor(a: Int, b: Int) -> Int { a.sign() * b.sign() * min(a.abs(), b.abs()) }
 
 // Returns the belief in each data bit after each round.
-fn plain_beliefs(code: Code, evidence: [Confidence], rounds: Int) -> List<List<Int>> {
+fn model_beliefs(code: Code, evidence: [Confidence], rounds: Int) -> List<List<Int>> {
   rows = code.data_rows
   var beliefs = evidence[..rows * 64].map(c => Int(c)), history = List<List<Int>>()
 
@@ -74,13 +74,13 @@ fn plain_beliefs(code: Code, evidence: [Confidence], rounds: Int) -> List<List<I
       for t in first..first + rows {
         beliefs[bits[t]] -= advice[lane][t]
         forward[lane][t + 1] =
-          plain_xor(forward[lane][t], beliefs[bits[t]].clamp(-32, 32)) + heard[t]
+          model_xor(forward[lane][t], beliefs[bits[t]].clamp(-32, 32)) + heard[t]
       }
 
       for t in reverse first..first + rows {
         after = backward[lane][t + 1] + heard[t]
-        backward[lane][t] = plain_xor(after, beliefs[bits[t]].clamp(-32, 32))
-        said = plain_xor(forward[lane][t], after).clamp(-32, 32)
+        backward[lane][t] = model_xor(after, beliefs[bits[t]].clamp(-32, 32))
+        said = model_xor(forward[lane][t], after).clamp(-32, 32)
         advice[lane][t] = said.sign() * (3 * said.abs()).ceil_div(4)
         beliefs[bits[t]] += advice[lane][t]
       }
@@ -99,7 +99,7 @@ fn expect_agreement(code: Code, evidence: [Confidence]) {
   _ = decoder.decode(FrameId { ..id, serial: 10 }, hear(code, "earlier", code.rows(), 20.0, 1))
 
   decoder.start(evidence)
-  for expected in plain_beliefs(code, evidence, max_rounds) {
+  for expected in model_beliefs(code, evidence, max_rounds) {
     decoder.run_round(evidence)
     expect decoder.beliefs.flat_map(row => row[..64].map(c => Int(c))) == expected
 
@@ -110,7 +110,7 @@ fn expect_agreement(code: Code, evidence: [Confidence]) {
   }
 }
 
-test "the decoder agrees with the plain one on a noisy frame" (rows: FewRows, seed: u8) {
+test "the decoder agrees with a slow model on a noisy frame" (rows: FewRows, seed: u8) {
   var rng = random.new(seed)
   code = Code.new(rows)
   sent = rng.between(rows, code.rows())

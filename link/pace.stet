@@ -51,7 +51,7 @@ pub fn Pace.learn(edit self, rows: Size, outcome: Outcome) {
     :decoded(rounds) => @move_toward(parity * share_to_keep(rounds), success_weight)
     :needs_more(_) => @raise_toward(parity * 1.3)
     // This frame will have to be rebuilt from parity, which is the dearest way to get it there.
-    :no_room => @raise_toward(parity * 1.6)
+    :pool_full => @raise_toward(parity * 1.6)
     :delivered_earlier => {}
   }
 }

@@ -24,7 +24,7 @@ test "a round trip's worth of like outcomes corrects the estimate once, and not 
     (Outcome.decoded(2), 185),
     (Outcome.decoded(20), 208),
     (Outcome.needs_more(Held { rows: 200, has_data: true }), 230),
-    (Outcome.no_room, 260),
+    (Outcome.pool_full, 260),
     (Outcome.delivered_earlier, 200),
   )
 
@@ -48,18 +48,18 @@ test "an easy decode lowers the parity and a hard one raises it, each in order o
 
 test "one failure outweighs any one success" {
   failure = change_after(:needs_more(Held { rows: 16_000, has_data: true }))
-  expect change_after(:decoded(each(0..=24))).abs() < failure < change_after(:no_room)
+  expect change_after(:decoded(each(0..=24))).abs() < failure < change_after(:pool_full)
 }
 
 test "a late failure of a smaller installment doesn't lower the estimate" {
   var pace = Pace.new(100)
-  pace.learn(110, :no_room)
+  pace.learn(110, :pool_full)
   expect pace.first_rows() == 200
 }
 
 test "a blackout is soon forgotten" {
   var pace = Pace.new(100)
-  for _ in 0..1000 { pace.learn(60_000, :no_room) }
+  for _ in 0..1000 { pace.learn(60_000, :pool_full) }
   expect pace.first_rows() == 499
   for _ in 0..200 { pace.learn(pace.first_rows(), :decoded(0)) }
   expect pace.first_rows() == 104

@@ -7,10 +7,10 @@ import ./settings { Settings, Window, for_packets }
 import ./unpacker { Packet, Unpacker, are_numbered_from, payloads_of }
 import ./wire { Message }
 
-pub type PacketReceiver { window: Window, frames: Receiver, unpacker: Unpacker }
+pub type PacketReceiver { window: Window, frame_receiver: Receiver, unpacker: Unpacker }
   // Each frame that's delivered is unpacked or kept, and those that are kept are within a window.
   claim every serial: Serial {
-    @frames.has_delivered(serial) == (@unpacker.payload_of(serial) is not none)
+    @frame_receiver.has_delivered(serial) == (@unpacker.payload_of(serial) is not none)
   }
   claim @unpacker.has_only_frames_before(@unpacker.next_frame + @window)
 
@@ -21,13 +21,13 @@ pub data PacketReception { report: Message, packets: List<Packet> }
 pub fn PacketReceiver.new(settings: Settings, buffers: Capacity) -> PacketReceiver {
   PacketReceiver {
     window: settings.window,
-    frames: Receiver.new(for_packets(settings), buffers),
+    frame_receiver: Receiver.new(for_packets(settings), buffers),
     unpacker: Unpacker.new(),
   }
 }
 
 pub spec fn PacketReceiver.is_for(self, settings: Settings) -> Bool {
-  @frames.is_for(for_packets(settings))
+  @frame_receiver.is_for(for_packets(settings))
 }
 
 // Every packet that has come out, and the payload of every frame before the first that's missing.
@@ -36,10 +36,12 @@ pub spec fn PacketReceiver.payloads(self) -> [List<u8>] { @unpacker.payloads }
 pub spec fn PacketReceiver.unfinished(self) -> [u8] { @unpacker.unfinished }
 
 // Whether the frame has decoded, even if it's still waiting its turn.
-pub fn PacketReceiver.has_delivered(self, serial: Serial) -> Bool { @frames.has_delivered(serial) }
+pub fn PacketReceiver.has_delivered(self, serial: Serial) -> Bool {
+  @frame_receiver.has_delivered(serial)
+}
 
 // How many undecoded frames have evidence in the pool.
-pub fn PacketReceiver.buffers_in_use(self) -> Size { @frames.buffers_in_use() }
+pub fn PacketReceiver.buffers_in_use(self) -> Size { @frame_receiver.buffers_in_use() }
 
 // How many decoded frames are waiting for an earlier one.
 pub fn PacketReceiver.frames_waiting(self) -> Size {
@@ -57,13 +59,13 @@ pub fn PacketReceiver.receive(edit self, message: [u8], heard: [Confidence]) -> 
       and are_numbered_from((old @unpacker).unpacked.size, result.packets)
   }
 
-  // What's unpacked is just what the plain receiver delivered, and the report is that receiver's.
+  // What's unpacked is just what the frame receiver delivered, and the report is that receiver's.
   claim if succeeds {
-    any Receiver.receive(_, _, _) returned plain {
-      result.report == plain.report and every serial: Int {
+    any Receiver.receive(_, _, _) returned reception {
+      result.report == reception.report and every serial: Int {
         @unpacker.payload_of(serial)
-          == if plain.frame?.serial == serial {
-            plain.frame?.payload
+          == if reception.frame?.serial == serial {
+            reception.frame?.payload
           } else {
             (old @unpacker).payload_of(serial)
           }
@@ -71,7 +73,7 @@ pub fn PacketReceiver.receive(edit self, message: [u8], heard: [Confidence]) -> 
     }
   }
 
-  claim if succeeds { @frames.stands_by(result.report) }
+  claim if succeeds { @frame_receiver.stands_by(result.report) }
   claim every serial: Serial {
     if (old self).has_delivered(serial) { @has_delivered(serial) }
   }
@@ -79,14 +81,14 @@ pub fn PacketReceiver.receive(edit self, message: [u8], heard: [Confidence]) -> 
   claim if fails { identical(self, old self) }
   claim never panics
 
-  // A plain receiver only checks the one frame that's a window earlier. That would let a sender
+  // A frame receiver only checks the one frame that's a window earlier. That would let a sender
   // that had been fooled into dropping a frame pile up later ones here without end.
-  if @frames.header_in(message) is some(header)
+  if @frame_receiver.header_in(message) is some(header)
       and header.serial >= @unpacker.next_frame + @window {
     fail :outside_window
   }
 
-  reception = @frames.receive(message, heard)
+  reception = @frame_receiver.receive(message, heard)
   frame = reception.frame else return PacketReception { report: reception.report, packets: [] }
   PacketReception { report: reception.report, packets: @unpacker.add(frame.serial, frame.payload) }
 }

@@ -1,5 +1,5 @@
 // The sending end of a link that carries packets. It keeps them in a backlog, and only makes a
-// frame of them at the moment that its plain sender can start one.
+// frame of them at the moment that its frame sender can start one.
 import ../coding/block { MaxPayload, Serial }
 import ./backlog { Backlog, LimitRefused, PacketRefused }
 import ./sender { BadReport, Installment, Sender, Timeout }
@@ -11,7 +11,7 @@ pub type HoldTime = Duration where it >= 0s
 pub type PacketSender {
   max_payload: MaxPayload,
   hold: HoldTime,
-  frames: Sender,
+  frame_sender: Sender,
   backlog: Backlog,
   // Whether no frame could have started, due or not, when the sender was last asked.
   is_blocked: Bool = false,
@@ -21,13 +21,13 @@ pub type PacketSender {
 }
   // Every frame was filled from the backlog, and its serial is its place in the stream.
   claim every serial: Serial {
-    @frames.has_accepted(serial) == (serial < @backlog.payloads.size)
+    @frame_sender.has_accepted(serial) == (serial < @backlog.payloads.size)
   }
 
   // The packets that are confirmed end within frames that have all been reported as delivered.
   claim end_within(@backlog.accepted, @confirmed_packets, @backlog.payloads, @settled_frames())
   claim every serial: Serial {
-    if serial < @settled_frames() { not @frames.is_pending(serial) }
+    if serial < @settled_frames() { not @frame_sender.is_pending(serial) }
   }
   claim every i, milestone in @unconfirmed.items() {
     milestone.serial == @settled_frames() + i
@@ -38,11 +38,11 @@ pub type PacketSender {
   claim every pub method except [set_backlog_limit] { @backlog.limit == old @backlog.limit }
 
   // Confirming never lags, so an idle sender has confirmed every packet.
-  claim if @unconfirmed.first() is some(oldest) { @frames.is_pending(oldest.serial) }
+  claim if @unconfirmed.first() is some(oldest) { @frame_sender.is_pending(oldest.serial) }
   claim (@unconfirmed.last()?.packets else @confirmed_packets) == @backlog.packed
 
 pub spec fn PacketSender.is_for(self, settings: Settings) -> Bool {
-  @frames.is_for(for_packets(settings))
+  @frame_sender.is_for(for_packets(settings))
 }
 
 // Every packet that `offer` has accepted, and the payload of every frame that has started.
@@ -69,7 +69,7 @@ pub fn PacketSender.new(
   PacketSender {
     max_payload: settings.max_payload,
     hold,
-    frames: Sender.new(for_packets(settings), timeout),
+    frame_sender: Sender.new(for_packets(settings), timeout),
     backlog: Backlog.new(backlog_limit),
   }
 }
@@ -104,16 +104,16 @@ pub fn PacketSender.set_backlog_limit(edit self, limit: Size) fails LimitRefused
 pub fn PacketSender.confirmed(self) -> PacketNumber { @confirmed_packets }
 
 // Whether the frame has started, and hasn't yet been reported as delivered.
-pub fn PacketSender.is_pending(self, serial: Serial) -> Bool { @frames.is_pending(serial) }
+pub fn PacketSender.is_pending(self, serial: Serial) -> Bool { @frame_sender.is_pending(serial) }
 
 pub fn PacketSender.is_idle(self) -> Bool {
   claim if result { @confirmed() == @accepted().size }
 
-  @backlog.size() == 0 and @frames.is_idle()
+  @backlog.size() == 0 and @frame_sender.is_idle()
 }
 
 // The share of a first installment that's data, as the sender has learned it so far.
-pub fn PacketSender.code_rate(self) -> F64 { @frames.code_rate() }
+pub fn PacketSender.code_rate(self) -> F64 { @frame_sender.code_rate() }
 
 // Accepts the whole packet and returns the number that it will come out with, or changes nothing.
 pub fn PacketSender.offer(edit self, packet: [u8], now: Duration) -> PacketNumber
@@ -135,16 +135,16 @@ pub fn PacketSender.next_installment(edit self, now: Duration) -> Installment? {
   // While there's work left, there's either something to send or a later time to ask again.
   claim if result is none and not @is_idle() { @next_deadline() is some(due) and due > now }
 
-  if @frames.next_installment(now) is some(installment) { return installment }
+  if @frame_sender.next_installment(now) is some(installment) { return installment }
 
-  @is_blocked = not @frames.could_start_frame(now)
+  @is_blocked = not @frame_sender.could_start_frame(now)
   if @is_blocked or not @has_frame_due(now) { return none }
 
   @queue_frame()
-  @frames.next_installment(now)
+  @frame_sender.next_installment(now)
 }
 
-// Fills a frame from the backlog, and queues it in the plain sender.
+// Fills a frame from the backlog, and queues it in the frame sender.
 fn PacketSender.queue_frame(edit self) {
   claim @backlog.payloads.size == (old @backlog).payloads.size + 1
     and @accepted() == (old self).accepted()
@@ -154,8 +154,8 @@ fn PacketSender.queue_frame(edit self) {
   }
 
   claim every now: Duration {
-    if (old @frames).has_queue_at(now, []) {
-      @frames.has_queue_at(now, [@backlog.payloads.size - 1])
+    if (old @frame_sender).has_queue_at(now, []) {
+      @frame_sender.has_queue_at(now, [@backlog.payloads.size - 1])
     }
   }
 
@@ -163,7 +163,7 @@ fn PacketSender.queue_frame(edit self) {
     last Backlog.fill_frame(_, _) returned filled and filled == payload
   }
 
-  serial = @frames.send(@backlog.fill_frame(@max_payload)) catch e {
+  serial = @frame_sender.send(@backlog.fill_frame(@max_payload)) catch e {
     panic("the frame fits and could start, but {e}")
   }
 
@@ -174,10 +174,10 @@ fn PacketSender.queue_frame(edit self) {
 // packet or a report.
 pub fn PacketSender.next_deadline(self) -> Duration? {
   // A blocked sender has to wait for a report or a timeout, so its hold time may be long over.
-  if @is_blocked { return @frames.next_deadline() }
+  if @is_blocked { return @frame_sender.next_deadline() }
 
-  hold_ends = @hold_ends() else return @frames.next_deadline()
-  min(hold_ends, @frames.next_deadline() else hold_ends)
+  hold_ends = @hold_ends() else return @frame_sender.next_deadline()
+  min(hold_ends, @frame_sender.next_deadline() else hold_ends)
 }
 
 fn PacketSender.has_frame_due(self, now: Duration) -> Bool {
@@ -191,7 +191,7 @@ pub fn PacketSender.hear_report(edit self, message: [u8]) fails BadReport {
   // A frame is only forgotten when a report says that this very frame was delivered.
   claim every serial: Serial {
     if (old self).is_pending(serial) and not @is_pending(serial) {
-      (old @frames).settles(message, serial)
+      (old @frame_sender).settles(message, serial)
     }
   }
 
@@ -199,8 +199,8 @@ pub fn PacketSender.hear_report(edit self, message: [u8]) fails BadReport {
   claim if fails { identical(self, old self) }
   claim never panics
 
-  @frames.hear_report(message)
-  while @unconfirmed.first() is some(oldest) and not @frames.is_pending(oldest.serial) {
+  @frame_sender.hear_report(message)
+  while @unconfirmed.first() is some(oldest) and not @frame_sender.is_pending(oldest.serial) {
     @confirmed_packets = oldest.packets
     _ = @unconfirmed.pop_front()
   }

@@ -186,7 +186,7 @@ pub fn Receiver.receive(edit self, message: [u8], heard: [Confidence]) -> Recept
   found = @decoder.decode(id, @pool.buffers[at].evidence) else {
     @pool.ration()
     held = @pool.held(serial)
-    return @reply(header, if held.rows == 0 { :no_room } else { :needs_more(held) })
+    return @reply(header, if held.rows == 0 { :pool_full } else { :needs_more(held) })
   }
 
   @pool.release(serial)

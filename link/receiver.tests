@@ -57,7 +57,7 @@ test "a poll is told what's held, and takes no buffer" {
 test "a full pool turns away a newer frame, makes room for an older one, and still decodes" {
   var receiver = Receiver.new(link, 1)
   expect receiver.hear(1, 0, 6, faint_db).outcome is :needs_more(_)
-  expect receiver.hear(2, 0, 6, faint_db).outcome == :no_room
+  expect receiver.hear(2, 0, 6, faint_db).outcome == :pool_full
   expect receiver.hear(0, 0, 6, faint_db).outcome is :needs_more(_)
   expect receiver.hear(1, 6, 0, faint_db).outcome == :needs_more(Held { rows: 0, has_data: false })
   expect receiver.hear(3, 0, 5, clear_db).payload == "frame 3"

@@ -1,4 +1,4 @@
-// Compares the sender with a plain one that follows NOTES.md. That has no queue, timers or counts
+// Compares the sender with a slow model that follows NOTES.md. That has no queue, timers or counts
 // to keep in step, and searches a list of all its frames instead.
 import random
 import ./pace { Pace }
@@ -28,7 +28,7 @@ type Frame {
 
 fn Frame.rows_arrived(self) -> Int { @rows_sent - (@rows_lost else 0) }
 
-type PlainSender {
+type Model {
   frames: List<Frame> = [],
   pace: Pace = Pace.new(5),
   limit: Int = link.window,
@@ -37,13 +37,13 @@ type PlainSender {
   unanswered: List<Duration> = [],
 }
 
-fn PlainSender.in_air(self) -> Int { @frames.count(frame => frame.deadline is not none) }
+fn Model.in_air(self) -> Int { @frames.count(frame => frame.deadline is not none) }
 
-fn PlainSender.oldest(self) -> Int {
+fn Model.oldest(self) -> Int {
   @frames.find_where(frame => not frame.is_delivered) else @frames.size
 }
 
-fn PlainSender.next_header(edit self, now: Duration) -> Header? {
+fn Model.next_header(edit self, now: Duration) -> Header? {
   header = @choose_header(now)
   if header is not none { @unanswered.push(now) }
   @demand = @frames.count(frame => {
@@ -53,7 +53,7 @@ fn PlainSender.next_header(edit self, now: Duration) -> Header? {
   header
 }
 
-fn PlainSender.choose_header(edit self, now: Duration) -> Header? {
+fn Model.choose_header(edit self, now: Duration) -> Header? {
   for edit frame in @frames {
     if frame.deadline is some(deadline) and deadline <= now { frame.deadline = none }
   }
@@ -85,7 +85,7 @@ fn PlainSender.choose_header(edit self, now: Duration) -> Header? {
   Header { serial, attempt: u8.wrap(frame.tries - 1), first_row, rows: u16(rows) }
 }
 
-fn PlainSender.hear(edit self, report: Report) {
+fn Model.hear(edit self, report: Report) {
   @unanswered.clear()
   edit frame = @frames[report.serial]
   if frame.is_delivered { return }
@@ -107,7 +107,7 @@ fn PlainSender.hear(edit self, report: Report) {
     was_unlucky = 2 * frame.later_firsts.count(decoded => decoded) > frame.later_firsts.size
     has_enough = frame.rows_lost is none or rows > 10 or (rows == 10 and not is_delivered)
     if has_enough and not shows_loss and not was_unlucky { @pace.learn(rows, report.outcome) }
-    if report.outcome is :no_room {
+    if report.outcome is :pool_full {
       frame.request = Held { rows: 0, has_data: false }
       frame.rows_lost = frame.rows_sent
       frame.later_firsts.clear()
@@ -130,7 +130,7 @@ fn PlainSender.hear(edit self, report: Report) {
 }
 
 // Makes up a report on one of the last two installments of a recent frame.
-fn PlainSender.any_report(self, edit rng: random.Rng) -> Report? {
+fn Model.any_report(self, edit rng: random.Rng) -> Report? {
   serial = @oldest() - 1 + rng.below(link.window + 1)
   frame = try @frames.get(serial)
   if frame.tries == 0 { return none }
@@ -140,7 +140,7 @@ fn PlainSender.any_report(self, edit rng: random.Rng) -> Report? {
   outcome: Outcome = match rng.below(8) {
     0 => :decoded(rng.below(25))
     1 => :delivered_earlier
-    2 => :no_room
+    2 => :pool_full
     else => :needs_more(Held { rows: u16(rows), has_data: rng.chance(0.5) })
   }
 
@@ -148,38 +148,38 @@ fn PlainSender.any_report(self, edit rng: random.Rng) -> Report? {
   Report { serial, attempt: u8.wrap(frame.tries - 1 - age), outcome }
 }
 
-test "the sender agrees with a plain one, whatever it's told" (seed: u16) {
-  var sender = Sender.new(link, timeout), plain = PlainSender {}, rng = random.new(seed), now = 0s
+test "the sender agrees with a slow model, whatever it's told" (seed: u16) {
+  var sender = Sender.new(link, timeout), model = Model {}, rng = random.new(seed), now = 0s
   for step in 0..700 {
     // For 300 of the steps, nearly every report is rejected.
     is_outage = 200 <= step < 500
     match rng.below(10) {
       0 => now += 1s
       1..=2 => if sender.has_room() {
-        expect sender.send("frame") == plain.frames.size
-        plain.frames.push(Frame {})
+        expect sender.send("frame") == model.frames.size
+        model.frames.push(Frame {})
       }
       3..=6 => {
         sent = sender.next_installment(now)
         header = if sent is some(next) { read_header(link, next.header, 0) } else { none }
-        expect header == plain.next_header(now) and sent?.serial == header?.serial
+        expect header == model.next_header(now) and sent?.serial == header?.serial
       }
       7..=9 if is_outage and rng.chance(0.98) => {
         // It's about a frame that hasn't gone out if there is one, or else for another session.
-        unsent = plain.frames.find_where(frame => frame.tries == 0)
+        unsent = model.frames.find_where(frame => frame.tries == 0)
         settings = if unsent is none { Settings { ..link, session: 4 } } else { link }
         report = Report { serial: unsent else 0, attempt: 0, outcome: :decoded(1) }
         expect sender.hear_report(write_report(settings, report)) fails _
       }
-      else => if plain.any_report(edit rng) is some(report) {
+      else => if model.any_report(edit rng) is some(report) {
         sender.hear_report(write_report(link, report))
-        plain.hear(report)
+        model.hear(report)
       }
     }
 
-    expect sender.has_room() == (plain.frames.size - plain.oldest() < link.window)
-    expect sender.code_rate() == 5.0 / F64(plain.pace.first_rows())
-    for serial, frame in plain.frames {
+    expect sender.has_room() == (model.frames.size - model.oldest() < link.window)
+    expect sender.code_rate() == 5.0 / F64(model.pace.first_rows())
+    for serial, frame in model.frames {
       expect sender.is_pending(serial) == not frame.is_delivered
 
       // A caller that sleeps until the next deadline is never late for a poll.

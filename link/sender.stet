@@ -19,18 +19,18 @@ pub type Sender {
   // How many more first installments have decoded than have failed.
   lead: Int,
   next_serial: Serial,
-  frames: Map<Serial, Pending>,
-  // The frames that have something to send, and the deadlines of those that wait, in order. An
+  pending: Map<Serial, Pending>,
+  // The frames that have something to send, and the deadlines of those in the air, in order. An
   // entry in either is skipped if its frame has moved on.
   ready: Heap<Serial>,
   timers: Deque<Timer>,
-  // How many frames are waiting for a report, and how many may be. In a fade so deep that every
+  // How many frames are in the air, and how many may be. In a fade so deep that every
   // frame needs a buffer, symbols that are spent on more frames than the pool holds are wasted.
-  waiting: Size,
-  max_waiting: Size,
-  // How many frames may have a buffer or be about to need one, whether or not they're waiting.
+  in_air: Size,
+  max_in_air: Size,
+  // How many frames may have a buffer or be about to need one, in the air or not.
   contenders: Size,
-  // How many there would be, had the sender been asked for more after each report. `max_waiting` is
+  // How many there would be, had the sender been asked for more after each report. `max_in_air` is
   // cut down to this, so it doesn't matter how many reports the caller hands over before it asks.
   demand: Size,
   // When the first installment or poll was handed out, of those since a report was last accepted.
@@ -51,49 +51,49 @@ pub type Sender {
   }
 
   // A serial is only used once, so a frame never starts its codeword afresh.
-  claim every serial, _ in @frames { @next_serial - @settings.window <= serial < @next_serial }
+  claim every serial, _ in @pending { @next_serial - @settings.window <= serial < @next_serial }
   claim every pub method except [send] {
     @next_serial == old @next_serial
-      and every serial, _ in @frames { (old self).is_pending(serial) }
+      and every serial, _ in @pending { (old self).is_pending(serial) }
   }
 
   // Only handing out an installment moves a frame along its codeword.
   claim every pub method except [next_installment] {
-    every serial, frame in @frames {
-      if (old @frames).get(serial) is some(before) { identical(frame.outgoing, before.outgoing) }
+    every serial, frame in @pending {
+      if (old @pending).get(serial) is some(before) { identical(frame.outgoing, before.outgoing) }
     }
   }
-  claim every _, frame in @frames { (frame.stage is :unsent) == (frame.outgoing.rows_sent == 0) }
+  claim every _, frame in @pending { (frame.stage is :unsent) == (frame.outgoing.rows_sent == 0) }
 
   // No frame is stranded. Each has either a timer or a place in the queue, and the queue is only
   // held back while some frame has a timer.
-  claim every serial, frame in @frames {
-    if frame.stage is :waiting_until(deadline) {
+  claim every serial, frame in @pending {
+    if frame.stage is :in_air_until(deadline) {
       @timers.items().has(Timer { serial, deadline })
     } else {
       @ready.items().has(serial)
     }
   }
-  claim @waiting == @frames.values().count(frame => frame.stage is :waiting_until(_))
-  claim 1 <= @max_waiting <= @settings.window
-  claim @contenders == @frames.values().count(frame => frame.stage.contends())
+  claim @in_air == @pending.values().count(frame => frame.stage is :in_air_until(_))
+  claim 1 <= @max_in_air <= @settings.window
+  claim @contenders == @pending.values().count(frame => frame.stage.contends())
 
   // There are never more than two windows of timers, whatever the timeout.
-  claim @waiting <= @settings.window and @timers.size <= @waiting + @settings.window
+  claim @in_air <= @settings.window and @timers.size <= @in_air + @settings.window
 
   // Each frame counts toward the lead once at most.
-  claim @lead.abs() + @frames.values().count(frame => frame.lead_at_start is none) <= @next_serial
+  claim @lead.abs() + @pending.values().count(frame => frame.lead_at_start is none) <= @next_serial
 
   // These are why a quiet sender only polls, and not too soon. A silence began with the oldest
   // frame that had something to send, and what went out last stays in the air until its deadline.
   claim is_heap(@ready.items(), is_older)
   claim if @silent_since is not none {
-    @is_pending(@first_unanswered) and every serial, frame in @frames {
-      serial > @first_unanswered or frame.stage is :waiting_until(_) | :overdue
+    @is_pending(@first_unanswered) and every serial, frame in @pending {
+      serial > @first_unanswered or frame.stage is :in_air_until(_) | :overdue
     }
   }
   claim if @silent_since is not none and @clock < @last_unanswered.deadline {
-    @frames.get(@last_unanswered.serial)?.stage == :waiting_until(@last_unanswered.deadline)
+    @pending.get(@last_unanswered.serial)?.stage == :in_air_until(@last_unanswered.deadline)
   }
   claim every pub method except [next_installment, hear_report] {
     (@silent_since, @last_unanswered, @clock) == old (@silent_since, @last_unanswered, @clock)
@@ -115,12 +115,12 @@ type Pending {
   lead_at_start: Int? = none,
 }
 
-type Stage = unsent | waiting_until(Duration) | overdue | needs_more(Held)
+type Stage = unsent | in_air_until(Duration) | overdue | needs_more(Held)
 type Timer { serial: Serial, deadline: Duration }
 
 table Stage.contends(self) -> Bool {
   :unsent                           => false
-  :waiting_until(_) or :overdue     => true
+  :in_air_until(_) or :overdue      => true
   :needs_more(Held { rows: 0, .. }) => false
   :needs_more(_)                    => true
 }
@@ -163,11 +163,11 @@ pub fn Sender.new(settings: Settings, timeout: Timeout) -> Sender {
     code,
     lead: 0,
     next_serial: 0,
-    frames: Map(),
+    pending: Map(),
     ready: Heap(),
     timers: Deque(),
-    waiting: 0,
-    max_waiting: settings.window,
+    in_air: 0,
+    max_in_air: settings.window,
     contenders: 0,
     demand: 0,
     silent_since: none,
@@ -182,9 +182,9 @@ pub spec fn Sender.is_for(self, settings: Settings) -> Bool {
 pub spec fn Sender.has_accepted(self, serial: Serial) -> Bool { serial < @next_serial }
 
 // Whether the frame has been accepted, and hasn't yet been reported as delivered.
-pub fn Sender.is_pending(self, serial: Serial) -> Bool { @frames.has(serial) }
+pub fn Sender.is_pending(self, serial: Serial) -> Bool { @pending.has(serial) }
 
-pub fn Sender.is_idle(self) -> Bool { @frames.is_empty() }
+pub fn Sender.is_idle(self) -> Bool { @pending.is_empty() }
 
 // The share of a first installment that's data, as the sender has learned it so far.
 pub fn Sender.code_rate(self) -> F64 { F64(@code.data_rows) / F64(@pace.first_rows()) }
@@ -200,7 +200,7 @@ pub fn Sender.send(edit self, payload: [u8]) -> Serial fails Refused {
   claim if succeeds { @is_pending(result) } else { identical(self, old self) }
   claim if succeeds { result == old @next_serial and @next_serial == result + 1 }
   claim if succeeds {
-    outgoing = @frames[result].outgoing
+    outgoing = @pending[result].outgoing
     id = FrameId { session: @settings.session, serial: result }
     outgoing.rows_sent == 0
       and outgoing.block.starts_with(payload)
@@ -214,7 +214,7 @@ pub fn Sender.send(edit self, payload: [u8]) -> Serial fails Refused {
   @next_serial += 1
   var block = List.filled(@code.data_rows * row_bytes, u8(0))
   seal(FrameId { session: @settings.session, serial }, payload, edit block)
-  @frames[serial] = Pending { outgoing: Outgoing.new(block) }
+  @pending[serial] = Pending { outgoing: Outgoing.new(block) }
   @ready.push(serial, is_older)
   serial
 }
@@ -224,7 +224,7 @@ pub fn Sender.next_installment(edit self, now: Duration) -> Installment? {
   // The bits are the rows of the frame's codeword that come after its last installment, and the
   // header names those rows. So `no_early_repeats` applies to all that's handed out.
   claim if result is some(sent) {
-    (old @frames).get(sent.serial)?.outgoing is some(before)
+    (old @pending).get(sent.serial)?.outgoing is some(before)
       and read_header(@settings, sent.header, sent.serial) is some(named)
       and named.serial == sent.serial
       and named.first_row == row_after(before.rows_sent, @code.rows())
@@ -243,9 +243,9 @@ pub fn Sender.next_installment(edit self, now: Duration) -> Installment? {
   }
 
   // A frame moves on by just what's handed out, so no row is skipped.
-  claim every serial, before in old @frames {
+  claim every serial, before in old @pending {
     bytes = if result is some(sent) and sent.serial == serial { sent.bits.size } else { 0 }
-    @frames.get(serial)?.outgoing is some(after)
+    @pending.get(serial)?.outgoing is some(after)
       and after.block == before.outgoing.block
       and (after.rows_sent - before.outgoing.rows_sent) * row_bytes == bytes
   }
@@ -254,13 +254,13 @@ pub fn Sender.next_installment(edit self, now: Duration) -> Installment? {
   // drop it as a duplicate.
   claim if result is some(sent)
       and read_header(@settings, sent.header, sent.serial) is some(named) {
-    before = (old @frames)[sent.serial]
+    before = (old @pending)[sent.serial]
     is_follow_up = before.outgoing.rows_sent > 0 and not sent.bits.is_empty()
     named.attempt == (if is_follow_up { (before.attempt + 1) % 256 } else { before.attempt })
-      and @frames[sent.serial].attempt == named.attempt
+      and @pending[sent.serial].attempt == named.attempt
   }
 
-  claim if result is some(sent) { @frames[sent.serial].stage == :waiting_until(now + @timeout) }
+  claim if result is some(sent) { @pending[sent.serial].stage == :in_air_until(now + @timeout) }
 
   // While any frame is pending, there's either something to send or a time to ask again.
   claim if result is none and not @is_idle() { @next_deadline() is some(due) and due > now }
@@ -275,7 +275,7 @@ pub fn Sender.next_installment(edit self, now: Duration) -> Installment? {
       and (old @silent_since) is some(start)
       and now - start >= @timeout * 3 {
     sent.bits.is_empty()
-      and (every serial, _ in @frames { sent.serial <= serial })
+      and (every serial, _ in @pending { sent.serial <= serial })
       and max(now, old @clock) >= (old @last_unanswered).deadline
   }
 
@@ -284,7 +284,7 @@ pub fn Sender.next_installment(edit self, now: Duration) -> Installment? {
 
   // These are why `could_start_frame` is right.
   claim if result is none and @could_start_frame(now) { @has_queue_at(now, []) }
-  claim every serial, _ in old @frames {
+  claim every serial, _ in old @pending {
     if (old self).has_queue_at(now, [serial]) { result?.serial == serial }
   }
 
@@ -293,25 +293,25 @@ pub fn Sender.next_installment(edit self, now: Duration) -> Installment? {
 
   limit = @limit_in_air(now)
   prove limit >= 1
-  prove if @waiting == 0 {
-    every _, frame in @frames { frame.stage is not :waiting_until(_) }
+  prove if @in_air == 0 {
+    every _, frame in @pending { frame.stage is not :in_air_until(_) }
   }
 
-  prove if @waiting == 0 and @silent_since is not none { @clock >= @last_unanswered.deadline }
-  prove if @waiting > 0 { @timers.size > 0 }
-  while @waiting < limit and @ready.pop(is_older) is some(serial) {
-    invariant every only, _ in old @frames {
+  prove if @in_air == 0 and @silent_since is not none { @clock >= @last_unanswered.deadline }
+  prove if @in_air > 0 { @timers.size > 0 }
+  while @in_air < limit and @ready.pop(is_older) is some(serial) {
+    invariant every only, _ in old @pending {
       if (old self).has_queue_at(now, [only]) { @ready.items() == [only] }
     }
 
     decreases @ready.size
 
-    prove if @waiting == 0 {
-      every other, _ in @frames { serial <= other }
+    prove if @in_air == 0 {
+      every other, _ in @pending { serial <= other }
     }
 
-    edit frame = @frames.get(serial) else continue
-    prove if @waiting == 0 and @silent_since is not none { frame.stage is :overdue }
+    edit frame = @pending.get(serial) else continue
+    prove if @in_air == 0 and @silent_since is not none { frame.stage is :overdue }
     count = match frame.stage {
       :unsent => @pace.first_rows()
       :needs_more(held) => {
@@ -321,7 +321,7 @@ pub fn Sender.next_installment(edit self, now: Duration) -> Installment? {
       }
       // It may be only the report that was lost, and a poll is the cheapest way to find out.
       :overdue => 0
-      :waiting_until(_) => panic("a frame that's waiting isn't in the queue")
+      :in_air_until(_) => panic("a frame that's in the air isn't in the queue")
     }
 
     rows = frame.outgoing.next_rows(@code, count, edit @codeword)
@@ -332,9 +332,9 @@ pub fn Sender.next_installment(edit self, now: Duration) -> Installment? {
     }
 
     deadline = now + @timeout
-    frame.stage = :waiting_until(deadline)
+    frame.stage = :in_air_until(deadline)
     @timers.push_back(Timer { serial, deadline })
-    @waiting += 1
+    @in_air += 1
     if @silent_since is none {
       @silent_since = now
       @first_unanswered = proof_only(serial)
@@ -362,12 +362,12 @@ pub fn Sender.next_deadline(self) -> Duration? { @timers.first()?.deadline }
 
 // After `next_installment(now)` returns none, whether it would start a frame that was queued now.
 internal fn Sender.could_start_frame(self, now: Duration) -> Bool {
-  @has_room() and @waiting < @limit_in_air(now)
+  @has_room() and @in_air < @limit_in_air(now)
 }
 
 // Whether there's a place in the air, and these are all the frames that have something to send.
 internal spec fn Sender.has_queue_at(self, now: Duration, serials: [Serial]) -> Bool {
-  @waiting < @limit_in_air(now) and @ready.items() == serials and @timers_outlast(now)
+  @in_air < @limit_in_air(now) and @ready.items() == serials and @timers_outlast(now)
 }
 
 spec fn Sender.timers_outlast(self, now: Duration) -> Bool {
@@ -377,7 +377,7 @@ spec fn Sender.timers_outlast(self, now: Duration) -> Bool {
 // With only one frame in the air, a quiet sender waits until its last timer has run out, and then
 // starts again from its oldest frame, which by then is overdue.
 fn Sender.limit_in_air(self, now: Duration) -> Size {
-  if @is_quiet(now) { 1 } else { @max_waiting }
+  if @is_quiet(now) { 1 } else { @max_in_air }
 }
 
 fn Sender.is_quiet(self, now: Duration) -> Bool {
@@ -388,27 +388,27 @@ fn Sender.expire_timers(edit self, now: Duration) {
   claim if @next_deadline() is some(due) { due > now }
   claim @clock == max(now, old @clock)
   claim if (old self).timers_outlast(now) {
-    @ready.items() == (old @ready).items() and @waiting == old @waiting
+    @ready.items() == (old @ready).items() and @in_air == old @in_air
   }
 
   claim every serial: Serial {
-    identical(@frames.get(serial)?.outgoing, (old @frames).get(serial)?.outgoing)
-      and @frames.get(serial)?.attempt == (old @frames).get(serial)?.attempt
+    identical(@pending.get(serial)?.outgoing, (old @pending).get(serial)?.outgoing)
+      and @pending.get(serial)?.attempt == (old @pending).get(serial)?.attempt
   }
 
   @clock = proof_only(max(now, @clock))
   while @timers.first() is some(timer) and timer.deadline <= now {
     // If no timer is due, this loop never runs. Saying so saves the prover a long search.
     invariant if (old self).timers_outlast(now) {
-      @timers_outlast(now) and @ready.items() == (old @ready).items() and @waiting == old @waiting
+      @timers_outlast(now) and @ready.items() == (old @ready).items() and @in_air == old @in_air
     }
 
     decreases @timers.size
 
-    if edit @frames.get(timer.serial) is some(frame)
-        and frame.stage == :waiting_until(timer.deadline) {
+    if edit @pending.get(timer.serial) is some(frame)
+        and frame.stage == :in_air_until(timer.deadline) {
       frame.stage = :overdue
-      @waiting -= 1
+      @in_air -= 1
       @ready.push(timer.serial, is_older)
     }
 
@@ -434,68 +434,68 @@ pub fn Sender.hear_report(edit self, message: [u8]) fails BadReport {
 
   claim succeeds
     == (read_report(@settings, message, @next_serial) is some(report)
-      and (old @frames).get(report.serial)?.outgoing.rows_sent != 0)
+      and (old @pending).get(report.serial)?.outgoing.rows_sent != 0)
   claim if fails { identical(self, old self) } else { @silent_since is none }
   claim never panics
 
   report = read_report(@settings, message, @next_serial) else fail BadReport {}
-  if @frames.get(report.serial)?.stage is some(:unsent) { fail BadReport {} }
+  if @pending.get(report.serial)?.stage is some(:unsent) { fail BadReport {} }
 
   // Even a report that's out of date shows that the link is alive.
   @silent_since = none
-  edit frame = @frames.get(report.serial) else return
+  edit frame = @pending.get(report.serial) else return
 
   // Each installment is only learned from and followed up once, however many reports there are on
   // it.
   is_news = report.attempt == frame.attempt and frame.stage is not :needs_more(_)
   if is_news { frame.teach(edit @pace, edit @lead, report.outcome) }
 
-  was_waiting = frame.stage is :waiting_until(_)
+  was_in_air = frame.stage is :in_air_until(_)
   match report.outcome {
     :decoded(_) | :delivered_earlier => {
       if not frame.uses_buffer {
-        @max_waiting = min(@max_waiting + 1, @settings.window)
+        @max_in_air = min(@max_in_air + 1, @settings.window)
         @demand = min(@demand + 1, @settings.window)
       }
 
       if frame.stage.contends() { @contenders -= 1 }
-      _ = @frames.swap_remove(report.serial)
+      _ = @pending.swap_remove(report.serial)
     }
-    :needs_more(_) | :no_room if not is_news => return
+    :needs_more(_) | :pool_full if not is_news => return
     :needs_more(held) => {
       frame.stage = :needs_more(held)
       if held.rows == 0 { @contenders -= 1 }
     }
-    :no_room => {
+    :pool_full => {
       frame.stage = :needs_more(nothing_held)
       @contenders -= 1
       @demand = max(@demand - 1, 1)
 
       // An overdue frame has given up its place already, and another may have taken it.
-      places = if was_waiting { @max_waiting - 1 } else { @max_waiting }
-      @max_waiting = max(min(places, @demand), 1)
+      places = if was_in_air { @max_in_air - 1 } else { @max_in_air }
+      @max_in_air = max(min(places, @demand), 1)
     }
   }
 
-  if was_waiting {
-    @waiting -= 1
-    if @frames.has(report.serial) { @ready.push(report.serial, is_older) }
+  if was_in_air {
+    @in_air -= 1
+    if @pending.has(report.serial) { @ready.push(report.serial, is_older) }
 
     // The frame's timer is left to run out, which takes too long if the timeout is huge.
-    if @timers.size > @waiting + @settings.window { @timers = running_timers(@frames) }
+    if @timers.size > @in_air + @settings.window { @timers = running_timers(@pending) }
   }
 }
 
-// The timers of just the frames that are waiting, in order.
-fn running_timers(frames: Map<Serial, Pending>) -> Deque<Timer> {
-  claim result.size == frames.values().count(frame => frame.stage is :waiting_until(_))
-  claim every serial, frame in frames {
-    if frame.stage is :waiting_until(deadline) { result.items().has(Timer { serial, deadline }) }
+// The timers of just the frames that are in the air, in order.
+fn running_timers(pending: Map<Serial, Pending>) -> Deque<Timer> {
+  claim result.size == pending.values().count(frame => frame.stage is :in_air_until(_))
+  claim every serial, frame in pending {
+    if frame.stage is :in_air_until(deadline) { result.items().has(Timer { serial, deadline }) }
   }
 
   var timers = List<Timer>()
-  for serial, frame in frames {
-    if frame.stage is :waiting_until(deadline) { timers.push(Timer { serial, deadline }) }
+  for serial, frame in pending {
+    if frame.stage is :in_air_until(deadline) { timers.push(Timer { serial, deadline }) }
   }
 
   timers.sort_by(timer => timer.deadline)
@@ -530,7 +530,7 @@ fn Pending.teach(edit self, edit pace: Pace, edit lead: Int, outcome: Outcome) {
   // those are through, so the sender has to learn of the storm from them.
   is_telling = @is_intact or pace.is_telling_despite_loss(@rows_expected, outcome)
   if is_typical and is_telling { pace.learn(@rows_expected, outcome) }
-  if outcome is :no_room { @note_loss(0, lead) }
+  if outcome is :pool_full { @note_loss(0, lead) }
 }
 
 // The receiver turns out to hold this many rows. If that's none, the frame starts again.

@@ -133,12 +133,12 @@ test "nothing is learned from a lost installment, or from a rebuild that decodes
 
 test "a frame that lost its buffer teaches that, and then by the rows that it's rebuilt from" {
   var sender = waiting_sender()
-  sender.tell(0, 0, :no_room)
+  sender.tell(0, 0, :pool_full)
   var taught = copy sender.pace
   expect taught != Pace.new(17)
 
   expect sender.next_header(0s)?.rows == 37
-  outcome = each(Outcome.decoded(9), :no_room, :needs_more(Held { rows: 37, has_data: false }))
+  outcome = each(Outcome.decoded(9), :pool_full, :needs_more(Held { rows: 37, has_data: false }))
   sender.tell(0, 1, outcome)
   taught.learn(37, outcome)
   expect sender.pace == taught
@@ -171,7 +171,7 @@ test "a full pool limits the frames in the air to one fewer than were waiting" {
   expect sender.flush() == [0, 1, 2, 3]
 
   for _ in 0..10 { _ = sender.send("late") }
-  sender.tell(3, 0, :no_room)
+  sender.tell(3, 0, :pool_full)
   expect sender.flush().is_empty()
 
   // This frame leaves a place, and adds one.
@@ -183,7 +183,7 @@ test "when the receiver runs out of room, fewer frames go out, until one decodes
   var sender = waiting_sender()
   _ = sender.send("second")
   _ = sender.next_header(0s)
-  sender.tell(1, 0, :no_room)
+  sender.tell(1, 0, :pool_full)
   expect sender.next_header(0s) is none
 
   sender.tell(0, 0, held_first)
@@ -199,7 +199,7 @@ test "when the receiver runs out of room, fewer frames go out, until one decodes
 
 test "a sender that's holding back still polls" {
   var sender = waiting_sender()
-  sender.tell(0, 0, :no_room)
+  sender.tell(0, 0, :pool_full)
   expect sender.next_header(0s)?.attempt == 1
   expect sender.next_header(1s)?.rows == 0
 }
@@ -273,10 +273,10 @@ test "the sender's size is bounded by its window, whatever it's told and when" (
     if sender.next_header(now) is some(header) { sent.push(header) }
 
     header = try rng.choice(sent.last_items(window))
-    failure = try rng.choice([held_first, :no_room])
+    failure = try rng.choice([held_first, :pool_full])
     outcome = if rng.chance(delivery_chance) { Outcome.decoded(1) } else { failure }
     sender.tell(header.serial, header.attempt, outcome)
-    expect sender.frames.size <= window
+    expect sender.pending.size <= window
     expect sender.timers.size <= 2 * window and sender.ready.size <= 2 * window
   }
 }

@@ -17,7 +17,7 @@ pub data Settings {
 }
 
 // The settings of the frames that carry a link's packets. With a session apart, an end for packets
-// and one for plain frames reject each other's messages, and never misread each other's payloads.
+// and one for frames reject each other's messages, and never misread each other's payloads.
 pub fn for_packets(settings: Settings) -> Settings {
   Settings { ..settings, session: settings.session ^ 0x9e37_79b9 }
 }

@@ -39,7 +39,7 @@ pub type Outcome =
   | delivered_earlier
   | needs_more(Held)
   // It didn't decode, and its evidence was dropped because older frames have all the buffers.
-  | no_room
+  | pool_full
 
 pub data Report { serial: Serial, attempt: u8, outcome: Outcome }
 
@@ -59,7 +59,7 @@ pub fn write_report(settings: Settings, report: Report) -> Message {
     :decoded(rounds) => (0, u16(rounds))
     :delivered_earlier => (1, 0)
     :needs_more(held) => (if held.has_data { 2 } else { 3 }, held.rows)
-    :no_room => (4, 0)
+    :pool_full => (4, 0)
   }
 
   fields = Fields { serial: report.serial, attempt: report.attempt, first: kind, second: value }
@@ -74,7 +74,7 @@ pub fn read_report(settings: Settings, message: [u8], near: Serial) -> Report? {
     0 => :decoded(try Rounds.of(value))
     1 => :delivered_earlier
     2 | 3 => :needs_more(Held { rows: value, has_data: kind == 2 })
-    4 => :no_room
+    4 => :pool_full
     else => return none
   }
 
