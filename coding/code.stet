@@ -13,7 +13,6 @@ pub const passes = 4
 
 // The largest block is 65,535 bytes of payload and a row for its checksum.
 pub const max_data_rows = 8193
-pub const max_rows = max_data_rows * (passes + 1)
 
 pub type DataRows = Int where 2 <= it <= max_data_rows
 pub type Rotation = u8 where it < row_bits

@@ -165,7 +165,7 @@ fn Sender.flush(edit self) -> List<Serial> {
   serials
 }
 
-test "a full pool limits the frames in the air to one fewer than were waiting" {
+test "a full pool cuts the limit on frames in the air to the demand" {
   var sender = Sender.new(Settings { ..link, window: 100 }, 1s)
   for _ in 0..4 { _ = sender.send("early") }
   expect sender.flush() == [0, 1, 2, 3]

@@ -1,6 +1,6 @@
 // Sends the smallest and largest frames, and sizes between, over a lossy hop in good and bad
-// weather, and follows the largest through a long fade.
-import harq { Receiver, Sender, Settings }
+// weather.
+import harq { Settings }
 import random
 import harq/hop { Hop, Options }
 
@@ -18,23 +18,7 @@ fn carry_all(max_payload: Int, snr_db: F64) {
   }
 }
 
-// This goes well past the 65,535 rows that a report can count.
-fn outlast_fade() {
-  settings = Settings { session: 1, max_payload: 65_535, window: 1 }
-  var sender = Sender.new(settings, 1s), receiver = Receiver.new(settings, 1), arrived = 0
-  _ = sender.send("traffic")
-  while arrived < 400_000 {
-    installment = sender.next_installment(0s) else panic("the sender has stalled")
-    rows = installment.bits.size / 8
-    if rows < min(arrived / 8, 40_965) { panic("a follow-up has {rows} rows, after {arrived}") }
-
-    sender.hear_report(receiver.receive(installment.header, List.filled(rows * 64, i8(0))).report)
-    arrived += rows
-  }
-}
-
 fn main() {
-  outlast_fade()
   for max_payload in [1, 8, 9, 100, 1500, 9000, 65_535] {
     for snr_db in [8.0, -2.0, -9.0] { carry_all(max_payload, snr_db) }
   }

@@ -4,7 +4,7 @@ set -e
 work=$(mktemp -d)
 trap 'rm -rf "$work"' EXIT
 
-for program in soak/wraps soak/sizes demo/main; do
+for program in soak/wraps soak/sizes soak/long_fade demo/main; do
   stet build "$program.stet" -o "$work/program"
   "$work/program" > "$work/output"
 done
