@@ -2,10 +2,12 @@
 import ../coding/block { FrameId, Serial, passes_checksum, rows_for, seal }
 import ../coding/code { Code, row_bytes }
 import ./buffer { nothing_held }
+import ./learner { Learner }
 import ./outgoing { Outgoing, row_after }
 import ./pace { Pace }
+import ./pending { Pending }
 import ./settings { Settings }
-import ./wire { Header, Held, Message, Outcome, max_held, read_header, read_report, write_header }
+import ./wire { Header, Message, read_header, read_report, write_header }
 
 // How many timeouts a silence lasts before the sender goes quiet.
 const patience = 3
@@ -15,9 +17,7 @@ pub type Sender {
   timeout: Duration,
   code: Code,
   codeword: List<u8>,
-  pace: Pace,
-  // How many more first installments have decoded than have failed.
-  lead: Int,
+  learner: Learner,
   next_serial: Serial,
   pending: Map<Serial, Pending>,
   // The frames that have something to send, and the deadlines of those in the air, in order. An
@@ -82,7 +82,8 @@ pub type Sender {
   claim @in_air <= @settings.window and @timers.size <= @in_air + @settings.window
 
   // Each frame counts toward the lead once at most.
-  claim @lead.abs() + @pending.values().count(frame => frame.lead_at_start is none) <= @next_serial
+  claim @learner.lead.abs() + @pending.values().count(frame => frame.lead_at_start is none)
+    <= @next_serial
 
   // These are why a quiet sender only polls, and not too soon. A silence began with the oldest
   // frame that had something to send, and what went out last stays in the air until its deadline.
@@ -99,31 +100,7 @@ pub type Sender {
     (@silent_since, @last_unanswered, @clock) == old (@silent_since, @last_unanswered, @clock)
   }
 
-type Pending {
-  outgoing: Outgoing,
-  attempt: u8 = 0,
-  stage: Stage = :unsent,
-  // How many rows the receiver will hold, if it gets the latest installment and keeps its buffer.
-  // Unlike a report's count, this goes on past `max_held`.
-  rows_expected: Size = 0,
-  // Whether that has always been all that were sent.
-  is_intact: Bool = true,
-  // Whether the latest installment builds on evidence in the receiver's pool.
-  uses_buffer: Bool = false,
-  // The sender's lead, just after it learned what became of this frame's first installment, or last
-  // heard that the receiver held none of the frame.
-  lead_at_start: Int? = none,
-}
-
-type Stage = unsent | in_air_until(Duration) | overdue | needs_more(Held)
 type Timer { serial: Serial, deadline: Duration }
-
-table Stage.contends(self) -> Bool {
-  :unsent                           => false
-  :in_air_until(_) or :overdue      => true
-  :needs_more(Held { rows: 0, .. }) => false
-  :needs_more(_)                    => true
-}
 
 // The modem has to carry the header intact or not at all, and sends the bits as they are, the
 // lowest of each byte first. A poll has no bits.
@@ -159,9 +136,8 @@ pub fn Sender.new(settings: Settings, timeout: Timeout) -> Sender {
     settings,
     timeout,
     codeword: List.filled(code.rows() * row_bytes, u8(0)),
-    pace: Pace.new(code.data_rows),
+    learner: Learner { pace: Pace.new(code.data_rows) },
     code,
-    lead: 0,
     next_serial: 0,
     pending: Map(),
     ready: Heap(),
@@ -187,7 +163,7 @@ pub fn Sender.is_pending(self, serial: Serial) -> Bool { @pending.has(serial) }
 pub fn Sender.is_idle(self) -> Bool { @pending.is_empty() }
 
 // The share of a first installment that's data, as the sender has learned it so far.
-pub fn Sender.code_rate(self) -> F64 { F64(@code.data_rows) / F64(@pace.first_rows()) }
+pub fn Sender.code_rate(self) -> F64 { F64(@code.data_rows) / F64(@learner.pace.first_rows()) }
 
 // A frame can start once the one a window before it has been delivered.
 pub fn Sender.has_room(self) -> Bool {
@@ -312,20 +288,8 @@ pub fn Sender.next_installment(edit self, now: Duration) -> Installment? {
 
     edit frame = @pending.get(serial) else continue
     prove if @in_air == 0 and @silent_since is not none { frame.stage is :overdue }
-    count = match frame.stage {
-      :unsent => @pace.first_rows()
-      :needs_more(held) => {
-        frame.attempt +%= 1
-        frame.uses_buffer = held.rows > 0
-        @pace.further_rows(frame.rows_expected, held.has_data)
-      }
-      // It may be only the report that was lost, and a poll is the cheapest way to find out.
-      :overdue => 0
-      :in_air_until(_) => panic("a frame that's in the air isn't in the queue")
-    }
-
+    count = frame.plan_installment(@learner.pace)
     rows = frame.outgoing.next_rows(@code, count, edit @codeword)
-    frame.rows_expected += count
     if not frame.stage.contends() {
       @contenders += 1
       @demand += 1
@@ -448,7 +412,11 @@ pub fn Sender.hear_report(edit self, message: [u8]) fails BadReport {
   // Each installment is only learned from and followed up once, however many reports there are on
   // it.
   is_news = report.attempt == frame.attempt and frame.stage is not :needs_more(_)
-  if is_news { frame.teach(edit @pace, edit @lead, report.outcome) }
+  if is_news {
+    @learner.learn(frame, report.outcome)
+    @learner.count_lead(edit frame, report.outcome)
+    frame.correct_rows_expected(report.outcome)
+  }
 
   was_in_air = frame.stage is :in_air_until(_)
   match report.outcome {
@@ -508,36 +476,6 @@ internal spec fn Sender.settles(self, message: [u8], serial: Serial) -> Bool {
     and read_report(@settings, message, @next_serial) is some(report)
     and report.serial == serial
     and report.outcome is :decoded(_) | :delivered_earlier
-}
-
-fn Pending.teach(edit self, edit pace: Pace, edit lead: Int, outcome: Outcome) {
-  // Some of the frame went missing, so this outcome doesn't show what the channel needs.
-  if outcome is :needs_more(held) and held.rows != min(@rows_expected, max_held) {
-    @note_loss(held.rows, lead)
-    return
-  }
-
-  if @lead_at_start is none {
-    lead += if outcome is :decoded(_) | :delivered_earlier { 1 } else { -1 }
-    @lead_at_start = lead
-  }
-
-  // Follow-ups are what show how deep a fade is. But if most first installments have decoded since
-  // this frame's start, the fade is over, and what the frame still needs says nothing of the rest.
-  is_typical = @lead_at_start is some(before) and lead <= before
-
-  // A storm can cost every frame in the air an installment or its buffer. No new frame starts until
-  // those are through, so the sender has to learn of the storm from them.
-  is_telling = @is_intact or pace.is_telling_despite_loss(@rows_expected, outcome)
-  if is_typical and is_telling { pace.learn(@rows_expected, outcome) }
-  if outcome is :pool_full { @note_loss(0, lead) }
-}
-
-// The receiver turns out to hold this many rows. If that's none, the frame starts again.
-fn Pending.note_loss(edit self, rows_held: Size, lead: Int) {
-  @is_intact = false
-  @rows_expected = rows_held
-  if rows_held == 0 or @lead_at_start is none { @lead_at_start = lead }
 }
 
 fn is_older(a: Serial, b: Serial) -> Bool { a < b }

@@ -1,5 +1,5 @@
 import random
-import ./wire { Report, read_header, write_report }
+import ./wire { Held, Outcome, Report, read_header, write_report }
 
 // A block has 17 rows, and a first installment starts at 34.
 const link = Settings { session: 3, max_payload: 128, window: 2 }
@@ -57,8 +57,11 @@ test "silence is answered with polls, and a lost installment with parity" {
 
 test "on a clear channel, a lost first installment is followed by twice the data's size" {
   var sender = waiting_sender()
-  for _ in 0..200 { sender.pace.learn(sender.pace.first_rows(), :decoded(0)) }
-  expect sender.pace.first_rows() == 21
+  for _ in 0..200 {
+    sender.learner.pace.learn(sender.learner.pace.first_rows(), :decoded(0))
+  }
+
+  expect sender.learner.pace.first_rows() == 21
 
   sender.tell(0, 0, :needs_more(nothing_held))
   expect sender.next_header(0s)?.rows == 34
@@ -120,7 +123,7 @@ test "a failure lowers the code rate once, and a success with parity to spare ra
   expect rate < 0.5 and failed.code_rate() == rate
 
   passed.tell(0, 0, :decoded(0))
-  expect passed.pace != Pace.new(17) and passed.code_rate() >= 0.5
+  expect passed.learner.pace != Pace.new(17) and passed.code_rate() >= 0.5
 }
 
 test "nothing is learned from a lost installment, or from a rebuild that decodes at its least" {
@@ -128,20 +131,20 @@ test "nothing is learned from a lost installment, or from a rebuild that decodes
   sender.tell(0, 0, :needs_more(nothing_held))
   _ = sender.next_header(0s)
   sender.tell(0, 1, :decoded(9))
-  expect sender.pace == Pace.new(17)
+  expect sender.learner.pace == Pace.new(17)
 }
 
 test "a frame that lost its buffer teaches that, and then by the rows that it's rebuilt from" {
   var sender = waiting_sender()
   sender.tell(0, 0, :pool_full)
-  var taught = copy sender.pace
+  var taught = copy sender.learner.pace
   expect taught != Pace.new(17)
 
   expect sender.next_header(0s)?.rows == 37
   outcome = each(Outcome.decoded(9), :pool_full, :needs_more(Held { rows: 37, has_data: false }))
   sender.tell(0, 1, outcome)
   taught.learn(37, outcome)
-  expect sender.pace == taught
+  expect sender.learner.pace == taught
 }
 
 test "a rebuild that fails lowers the code rate, unless first installments are getting through" {
