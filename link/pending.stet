@@ -21,14 +21,6 @@ pub data Pending {
 // A frame is in the air from each installment or poll until its report comes or is overdue.
 pub type Stage = unsent | in_air_until(Duration) | overdue | needs_more(Held)
 
-// Whether the frame may have a buffer, or be about to need one.
-pub table Stage.contends(self) -> Bool {
-  :unsent                           => false
-  :in_air_until(_) or :overdue      => true
-  :needs_more(Held { rows: 0, .. }) => false
-  :needs_more(_)                    => true
-}
-
 // Moves on to the frame's next installment or poll, and returns how many rows that has.
 pub fn Pending.plan_installment(edit self, pace: Pace) -> Size {
   rows = match @stage {

@@ -7,6 +7,7 @@ import ./outgoing { Outgoing, row_after }
 import ./pace { Pace }
 import ./pending { Pending }
 import ./settings { Settings }
+import ./throttle { Throttle, contends }
 import ./wire { Header, Message, read_header, read_report, write_header }
 
 // How many timeouts a silence lasts before the sender goes quiet.
@@ -24,15 +25,7 @@ pub type Sender {
   // entry in either is skipped if its frame has moved on.
   ready: Heap<Serial>,
   timers: Deque<Timer>,
-  // How many frames are in the air, and how many may be. In a fade so deep that every
-  // frame needs a buffer, symbols that are spent on more frames than the pool holds are wasted.
-  in_air: Size,
-  max_in_air: Size,
-  // How many frames may have a buffer or be about to need one, in the air or not.
-  contenders: Size,
-  // How many there would be, had the sender been asked for more after each report. `max_in_air` is
-  // cut down to this, so it doesn't matter how many reports the caller hands over before it asks.
-  demand: Size,
+  throttle: Throttle,
   // When the first installment or poll was handed out, of those since a report was last accepted.
   silent_since: Duration?,
   // During a silence: the frame that began it, the timer of what was handed out last, and the
@@ -74,12 +67,14 @@ pub type Sender {
       @ready.items().has(serial)
     }
   }
-  claim @in_air == @pending.values().count(frame => frame.stage is :in_air_until(_))
-  claim 1 <= @max_in_air <= @settings.window
-  claim @contenders == @pending.values().count(frame => frame.stage.contends())
+
+  // The throttle's counts are right.
+  claim @throttle.window == @settings.window
+  claim @throttle.in_air == @pending.values().count(frame => frame.stage is :in_air_until(_))
+  claim @throttle.contenders == @pending.values().count(frame => contends(frame.stage))
 
   // There are never more than two windows of timers, whatever the timeout.
-  claim @in_air <= @settings.window and @timers.size <= @in_air + @settings.window
+  claim @throttle.in_air <= @settings.window and @timers.size <= @throttle.in_air + @settings.window
 
   // Each frame counts toward the lead once at most.
   claim @learner.lead.abs() + @pending.values().count(frame => frame.lead_at_start is none)
@@ -142,10 +137,7 @@ pub fn Sender.new(settings: Settings, timeout: Timeout) -> Sender {
     pending: Map(),
     ready: Heap(),
     timers: Deque(),
-    in_air: 0,
-    max_in_air: settings.window,
-    contenders: 0,
-    demand: 0,
+    throttle: Throttle.new(settings.window),
     silent_since: none,
   }
 }
@@ -265,40 +257,37 @@ pub fn Sender.next_installment(edit self, now: Duration) -> Installment? {
   }
 
   @expire_timers(now)
-  @demand = @contenders
 
   limit = @limit_in_air(now)
   prove limit >= 1
-  prove if @in_air == 0 {
+  prove if @throttle.in_air == 0 {
     every _, frame in @pending { frame.stage is not :in_air_until(_) }
   }
 
-  prove if @in_air == 0 and @silent_since is not none { @clock >= @last_unanswered.deadline }
-  prove if @in_air > 0 { @timers.size > 0 }
-  while @in_air < limit and @ready.pop(is_older) is some(serial) {
+  prove if @throttle.in_air == 0 and @silent_since is not none {
+    @clock >= @last_unanswered.deadline
+  }
+
+  prove if @throttle.in_air > 0 { @timers.size > 0 }
+  while @throttle.in_air < limit and @ready.pop(is_older) is some(serial) {
     invariant every only, _ in old @pending {
       if (old self).has_queue_at(now, [only]) { @ready.items() == [only] }
     }
 
     decreases @ready.size
 
-    prove if @in_air == 0 {
+    prove if @throttle.in_air == 0 {
       every other, _ in @pending { serial <= other }
     }
 
     edit frame = @pending.get(serial) else continue
-    prove if @in_air == 0 and @silent_since is not none { frame.stage is :overdue }
+    prove if @throttle.in_air == 0 and @silent_since is not none { frame.stage is :overdue }
     count = frame.plan_installment(@learner.pace)
     rows = frame.outgoing.next_rows(@code, count, edit @codeword)
-    if not frame.stage.contends() {
-      @contenders += 1
-      @demand += 1
-    }
-
     deadline = now + @timeout
-    frame.stage = :in_air_until(deadline)
+    @throttle.move(edit frame, :in_air_until(deadline))
+    @throttle.measure_demand()
     @timers.push_back(Timer { serial, deadline })
-    @in_air += 1
     if @silent_since is none {
       @silent_since = now
       @first_unanswered = proof_only(serial)
@@ -317,6 +306,7 @@ pub fn Sender.next_installment(edit self, now: Duration) -> Installment? {
     return Installment { serial, header: write_header(@settings, header), bits: rows.bits }
   }
 
+  @throttle.measure_demand()
   none
 }
 
@@ -326,12 +316,12 @@ pub fn Sender.next_deadline(self) -> Duration? { @timers.first()?.deadline }
 
 // After `next_installment(now)` returns none, whether it would start a frame that was queued now.
 internal fn Sender.could_start_frame(self, now: Duration) -> Bool {
-  @has_room() and @in_air < @limit_in_air(now)
+  @has_room() and @throttle.in_air < @limit_in_air(now)
 }
 
 // Whether there's a place in the air, and these are all the frames that have something to send.
 internal spec fn Sender.has_queue_at(self, now: Duration, serials: [Serial]) -> Bool {
-  @in_air < @limit_in_air(now) and @ready.items() == serials and @timers_outlast(now)
+  @throttle.in_air < @limit_in_air(now) and @ready.items() == serials and @timers_outlast(now)
 }
 
 spec fn Sender.timers_outlast(self, now: Duration) -> Bool {
@@ -341,7 +331,7 @@ spec fn Sender.timers_outlast(self, now: Duration) -> Bool {
 // With only one frame in the air, a quiet sender waits until its last timer has run out, and then
 // starts again from its oldest frame, which by then is overdue.
 fn Sender.limit_in_air(self, now: Duration) -> Size {
-  if @is_quiet(now) { 1 } else { @max_in_air }
+  if @is_quiet(now) { 1 } else { @throttle.limit }
 }
 
 fn Sender.is_quiet(self, now: Duration) -> Bool {
@@ -352,7 +342,7 @@ fn Sender.expire_timers(edit self, now: Duration) {
   claim if @next_deadline() is some(due) { due > now }
   claim @clock == max(now, old @clock)
   claim if (old self).timers_outlast(now) {
-    @ready.items() == (old @ready).items() and @in_air == old @in_air
+    @ready.items() == (old @ready).items() and @throttle.in_air == old @throttle.in_air
   }
 
   claim every serial: Serial {
@@ -364,15 +354,16 @@ fn Sender.expire_timers(edit self, now: Duration) {
   while @timers.first() is some(timer) and timer.deadline <= now {
     // If no timer is due, this loop never runs. Saying so saves the prover a long search.
     invariant if (old self).timers_outlast(now) {
-      @timers_outlast(now) and @ready.items() == (old @ready).items() and @in_air == old @in_air
+      @timers_outlast(now)
+        and @ready.items() == (old @ready).items()
+        and @throttle.in_air == old @throttle.in_air
     }
 
     decreases @timers.size
 
     if edit @pending.get(timer.serial) is some(frame)
         and frame.stage == :in_air_until(timer.deadline) {
-      frame.stage = :overdue
-      @in_air -= 1
+      @throttle.move(edit frame, :overdue)
       @ready.push(timer.serial, is_older)
     }
 
@@ -421,36 +412,22 @@ pub fn Sender.hear_report(edit self, message: [u8]) fails BadReport {
   was_in_air = frame.stage is :in_air_until(_)
   match report.outcome {
     :decoded(_) | :delivered_earlier => {
-      if not frame.uses_buffer {
-        @max_in_air = min(@max_in_air + 1, @settings.window)
-        @demand = min(@demand + 1, @settings.window)
-      }
-
-      if frame.stage.contends() { @contenders -= 1 }
+      @throttle.note_delivery(frame)
       _ = @pending.swap_remove(report.serial)
     }
     :needs_more(_) | :pool_full if not is_news => return
-    :needs_more(held) => {
-      frame.stage = :needs_more(held)
-      if held.rows == 0 { @contenders -= 1 }
-    }
+    :needs_more(held) => @throttle.move(edit frame, :needs_more(held))
     :pool_full => {
-      frame.stage = :needs_more(nothing_held)
-      @contenders -= 1
-      @demand = max(@demand - 1, 1)
-
-      // An overdue frame has given up its place already, and another may have taken it.
-      places = if was_in_air { @max_in_air - 1 } else { @max_in_air }
-      @max_in_air = max(min(places, @demand), 1)
+      @throttle.move(edit frame, :needs_more(nothing_held))
+      @throttle.note_full_pool(was_in_air)
     }
   }
 
   if was_in_air {
-    @in_air -= 1
     if @pending.has(report.serial) { @ready.push(report.serial, is_older) }
 
     // The frame's timer is left to run out, which takes too long if the timeout is huge.
-    if @timers.size > @in_air + @settings.window { @timers = running_timers(@pending) }
+    if @timers.size > @throttle.in_air + @settings.window { @timers = running_timers(@pending) }
   }
 }
 
