@@ -1,4 +1,5 @@
 // What the sender knows of one frame, until it hears that the frame was delivered.
+import ../coding/block { Serial }
 import ./outgoing { Outgoing }
 import ./pace { Pace }
 import ./wire { Held, Outcome, max_held }
@@ -20,6 +21,9 @@ pub data Pending {
 
 // A frame is in the air from each installment or poll until its report comes or is overdue.
 pub type Stage = unsent | in_air_until(Duration) | overdue | needs_more(Held)
+
+// When the report on a frame in the air is due.
+pub data Timer { serial: Serial, deadline: Duration }
 
 // Moves on to the frame's next installment or poll, and returns how many rows that has.
 pub fn Pending.plan_installment(edit self, pace: Pace) -> Size {

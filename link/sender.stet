@@ -1,24 +1,24 @@
 // The sending end of a link. It has no clock of its own: `now` is the time since any fixed moment.
+//
+// This module queues the frames and times their reports. A Throttle limits how many are in the air,
+// a Silence says when to go quiet, and a Learner follows the channel.
 import ../coding/block { FrameId, Serial, passes_checksum, rows_for, seal }
 import ../coding/code { Code, row_bytes }
 import ./buffer { nothing_held }
 import ./learner { Learner }
 import ./outgoing { Outgoing, row_after }
 import ./pace { Pace }
-import ./pending { Pending }
+import ./pending { Pending, Timer }
 import ./settings { Settings }
+import ./silence { Silence }
 import ./throttle { Throttle, contends }
 import ./wire { Header, Message, read_header, read_report, write_header }
-
-// How many timeouts a silence lasts before the sender goes quiet.
-const patience = 3
 
 pub type Sender {
   settings: Settings,
   timeout: Duration,
   code: Code,
   codeword: List<u8>,
-  learner: Learner,
   next_serial: Serial,
   pending: Map<Serial, Pending>,
   // The frames that have something to send, and the deadlines of those in the air, in order. An
@@ -26,13 +26,8 @@ pub type Sender {
   ready: Heap<Serial>,
   timers: Deque<Timer>,
   throttle: Throttle,
-  // When the first installment or poll was handed out, of those since a report was last accepted.
-  silent_since: Duration?,
-  // During a silence: the frame that began it, the timer of what was handed out last, and the
-  // latest time that the caller has given since then.
-  first_unanswered: ProofOnly<Serial> = proof_only(0),
-  last_unanswered: ProofOnly<Timer> = proof_only(Timer { serial: 0, deadline: 0s }),
-  clock: ProofOnly<Duration> = proof_only(0s),
+  silence: Silence,
+  learner: Learner,
 }
   claim every method { @settings == old @settings and identical(@code, old @code) }
 
@@ -83,19 +78,17 @@ pub type Sender {
   // These are why a quiet sender only polls, and not too soon. A silence began with the oldest
   // frame that had something to send, and what went out last stays in the air until its deadline.
   claim is_heap(@ready.items(), is_older)
-  claim if @silent_since is not none {
-    @is_pending(@first_unanswered) and every serial, frame in @pending {
-      serial > @first_unanswered or frame.stage is :in_air_until(_) | :overdue
+  claim if @silence.since is not none {
+    @is_pending(@silence.first_serial) and every serial, frame in @pending {
+      serial > @silence.first_serial or frame.stage is :in_air_until(_) | :overdue
     }
   }
-  claim if @silent_since is not none and @clock < @last_unanswered.deadline {
-    @pending.get(@last_unanswered.serial)?.stage == :in_air_until(@last_unanswered.deadline)
+  claim if @silence.since is not none and @silence.clock < @silence.last_timer.deadline {
+    @pending.get(@silence.last_timer.serial)?.stage == :in_air_until(@silence.last_timer.deadline)
   }
   claim every pub method except [next_installment, hear_report] {
-    (@silent_since, @last_unanswered, @clock) == old (@silent_since, @last_unanswered, @clock)
+    identical(@silence, old @silence)
   }
-
-type Timer { serial: Serial, deadline: Duration }
 
 // The modem has to carry the header intact or not at all, and sends the bits as they are, the
 // lowest of each byte first. A poll has no bits.
@@ -138,7 +131,7 @@ pub fn Sender.new(settings: Settings, timeout: Timeout) -> Sender {
     ready: Heap(),
     timers: Deque(),
     throttle: Throttle.new(settings.window),
-    silent_since: none,
+    silence: Silence.new(),
   }
 }
 
@@ -235,20 +228,20 @@ pub fn Sender.next_installment(edit self, now: Duration) -> Installment? {
 
   // A silence starts with the first thing that's handed out. Once it has lasted three timeouts,
   // there are only polls for the oldest frame, each at least a timeout after what went before.
-  claim @silent_since
-    == if result is none { old @silent_since } else { (old @silent_since) else now }
-  claim @last_unanswered.deadline
-    == if result is none { (old @last_unanswered).deadline } else { now + @timeout }
+  claim @silence.since
+    == if result is none { old @silence.since } else { (old @silence.since) else now }
+  claim @silence.last_timer.deadline
+    == if result is none { (old @silence).last_timer.deadline } else { now + @timeout }
   claim if result is some(sent)
-      and (old @silent_since) is some(start)
+      and (old @silence.since) is some(start)
       and now - start >= @timeout * 3 {
     sent.bits.is_empty()
       and (every serial, _ in @pending { sent.serial <= serial })
-      and max(now, old @clock) >= (old @last_unanswered).deadline
+      and max(now, old @silence.clock) >= (old @silence).last_timer.deadline
   }
 
   // So unless the caller's clock has gone back, that `max` is `now`.
-  claim @clock == if result is none { max(now, old @clock) } else { now }
+  claim @silence.clock == if result is none { max(now, old @silence.clock) } else { now }
 
   // These are why `could_start_frame` is right.
   claim if result is none and @could_start_frame(now) { @has_queue_at(now, []) }
@@ -264,8 +257,8 @@ pub fn Sender.next_installment(edit self, now: Duration) -> Installment? {
     every _, frame in @pending { frame.stage is not :in_air_until(_) }
   }
 
-  prove if @throttle.in_air == 0 and @silent_since is not none {
-    @clock >= @last_unanswered.deadline
+  prove if @throttle.in_air == 0 and @silence.since is not none {
+    @silence.clock >= @silence.last_timer.deadline
   }
 
   prove if @throttle.in_air > 0 { @timers.size > 0 }
@@ -281,20 +274,14 @@ pub fn Sender.next_installment(edit self, now: Duration) -> Installment? {
     }
 
     edit frame = @pending.get(serial) else continue
-    prove if @throttle.in_air == 0 and @silent_since is not none { frame.stage is :overdue }
+    prove if @throttle.in_air == 0 and @silence.since is not none { frame.stage is :overdue }
     count = frame.plan_installment(@learner.pace)
     rows = frame.outgoing.next_rows(@code, count, edit @codeword)
-    deadline = now + @timeout
-    @throttle.move(edit frame, :in_air_until(deadline))
+    timer = Timer { serial, deadline: now + @timeout }
+    @timers.push_back(timer)
+    @throttle.move(edit frame, :in_air_until(timer.deadline))
     @throttle.measure_demand()
-    @timers.push_back(Timer { serial, deadline })
-    if @silent_since is none {
-      @silent_since = now
-      @first_unanswered = proof_only(serial)
-    }
-
-    @last_unanswered = proof_only(Timer { serial, deadline })
-    @clock = proof_only(now)
+    @silence.note_sent(timer, now)
 
     header = Header {
       serial,
@@ -331,16 +318,12 @@ spec fn Sender.timers_outlast(self, now: Duration) -> Bool {
 // With only one frame in the air, a quiet sender waits until its last timer has run out, and then
 // starts again from its oldest frame, which by then is overdue.
 fn Sender.limit_in_air(self, now: Duration) -> Size {
-  if @is_quiet(now) { 1 } else { @throttle.limit }
-}
-
-fn Sender.is_quiet(self, now: Duration) -> Bool {
-  @silent_since is some(start) and now - start >= @timeout * patience
+  if @silence.is_quiet(now, @timeout) { 1 } else { @throttle.limit }
 }
 
 fn Sender.expire_timers(edit self, now: Duration) {
   claim if @next_deadline() is some(due) { due > now }
-  claim @clock == max(now, old @clock)
+  claim @silence.clock == max(now, old @silence.clock)
   claim if (old self).timers_outlast(now) {
     @ready.items() == (old @ready).items() and @throttle.in_air == old @throttle.in_air
   }
@@ -350,7 +333,7 @@ fn Sender.expire_timers(edit self, now: Duration) {
       and @pending.get(serial)?.attempt == (old @pending).get(serial)?.attempt
   }
 
-  @clock = proof_only(max(now, @clock))
+  @silence.note_time(now)
   while @timers.first() is some(timer) and timer.deadline <= now {
     // If no timer is due, this loop never runs. Saying so saves the prover a long search.
     invariant if (old self).timers_outlast(now) {
@@ -390,14 +373,14 @@ pub fn Sender.hear_report(edit self, message: [u8]) fails BadReport {
   claim succeeds
     == (read_report(@settings, message, @next_serial) is some(report)
       and (old @pending).get(report.serial)?.outgoing.rows_sent != 0)
-  claim if fails { identical(self, old self) } else { @silent_since is none }
+  claim if fails { identical(self, old self) } else { @silence.since is none }
   claim never panics
 
   report = read_report(@settings, message, @next_serial) else fail BadReport {}
   if @pending.get(report.serial)?.stage is some(:unsent) { fail BadReport {} }
 
   // Even a report that's out of date shows that the link is alive.
-  @silent_since = none
+  @silence.end()
   edit frame = @pending.get(report.serial) else return
 
   // Each installment is only learned from and followed up once, however many reports there are on
