@@ -250,9 +250,8 @@ pub fn Sender.next_installment(edit self, now: Duration) -> Installment? {
   }
 
   @expire_timers(now)
-
   limit = @limit_in_air(now)
-  prove limit >= 1
+  prove 1 <= limit <= @settings.window
   prove if @throttle.in_air == 0 {
     every _, frame in @pending { frame.stage is not :in_air_until(_) }
   }
@@ -261,7 +260,6 @@ pub fn Sender.next_installment(edit self, now: Duration) -> Installment? {
     @silence.clock >= @silence.last_timer.deadline
   }
 
-  prove if @throttle.in_air > 0 { @timers.size > 0 }
   while @throttle.in_air < limit and @ready.pop(is_older) is some(serial) {
     invariant every only, _ in old @pending {
       if (old self).has_queue_at(now, [only]) { @ready.items() == [only] }
@@ -273,6 +271,7 @@ pub fn Sender.next_installment(edit self, now: Duration) -> Installment? {
       every other, _ in @pending { serial <= other }
     }
 
+    spec untouched = @pending
     edit frame = @pending.get(serial) else continue
     prove if @throttle.in_air == 0 and @silence.since is not none { frame.stage is :overdue }
     count = frame.plan_installment(@learner.pace)
@@ -288,6 +287,12 @@ pub fn Sender.next_installment(edit self, now: Duration) -> Installment? {
       attempt: frame.attempt,
       first_row: u16(rows.first_row),
       rows: u16(count),
+    }
+
+    // Only this frame has changed. Saying so saves the prover a long search.
+    prove @pending[serial].outgoing.rows_sent > 0 and @pending[serial].stage is :in_air_until(_)
+    prove every other, _ in @pending {
+      other == serial or identical(@pending[other], untouched[other])
     }
 
     return Installment { serial, header: write_header(@settings, header), bits: rows.bits }
@@ -322,7 +327,7 @@ fn Sender.limit_in_air(self, now: Duration) -> Size {
 }
 
 fn Sender.expire_timers(edit self, now: Duration) {
-  claim if @next_deadline() is some(due) { due > now }
+  claim if @next_deadline() is some(due) { due > now } else { @throttle.in_air == 0 }
   claim @silence.clock == max(now, old @silence.clock)
   claim if (old self).timers_outlast(now) {
     @ready.items() == (old @ready).items() and @throttle.in_air == old @throttle.in_air
@@ -351,6 +356,11 @@ fn Sender.expire_timers(edit self, now: Duration) {
     }
 
     _ = @timers.pop_front()
+  }
+
+  // Each frame in the air has a timer. Saying so saves the prover a long search.
+  prove if @timers.is_empty() {
+    every _, frame in @pending { frame.stage is not :in_air_until(_) }
   }
 }
 
