@@ -6,9 +6,13 @@ pub module
 import random
 import ./channel { Channel }
 import ./harq {
-  Capacity, Confidence, Frame, HoldTime, Installment, LimitRefused, Message, Packet, PacketNumber,
-  PacketReceiver, PacketRefused, PacketSender, Receiver, Refused, Sender, Serial, Settings,
+  BadReport, Capacity, Confidence, Frame, HoldTime, Installment, LimitRefused, Message, Packet,
+  PacketNumber, PacketRefused, Refused, Rejected, Serial, Settings,
 }
+import ./link/packet_receiver { PacketReceiver }
+import ./link/packet_sender { PacketSender }
+import ./link/receiver { Receiver }
+import ./link/sender { Sender }
 
 pub type SymbolRate = Int where it >= 1
 pub type Delay = Duration where it >= 0s
@@ -60,39 +64,9 @@ pub fn Hop.send(edit self, payload: [u8]) -> Serial fails Refused { @sender.send
 // Lets some time pass, and returns the frames that were delivered. What's transmitted in that time
 // meets this SNR (Es/N0).
 pub fn Hop.run(edit self, time: Delay, snr_db: F64) -> List<Frame> {
-  end = @now + time
-  var frames = List<Frame>()
-  while @now < end {
-    while @air.land_burst(@now) is some(burst) { @receive(burst, edit frames) }
-
-    // A report on a poll can be rejected as out of date, once a large window has moved on.
-    while @air.land_report(@now) is some(report) {
-      @sender.hear_report(report) catch _ {}
-    }
-
-    // If headers are free, a poll takes no time.
-    while @air.modem_free_at <= @now and @sender.next_installment(@now) is some(installment) {
-      @air.transmit(installment, @now, snr_db, edit @totals)
-    }
-
-    @now = @air.next_event(@now, @sender.next_deadline(), end)
-  }
-
+  frames = @air.run(edit @sender, edit @receiver, edit @now, edit @totals, time, snr_db)
+  @totals.payload_bytes += frames.sum(frame => frame.payload.size)
   frames
-}
-
-fn Hop.receive(edit self, burst: Burst, edit frames: List<Frame>) {
-  reception = @receiver.receive(burst.header, burst.heard) catch e {
-    panic("the hop never damages or reorders an installment, but {e}")
-  }
-
-  @totals.most_buffers_in_use = max(@totals.most_buffers_in_use, @receiver.buffers_in_use())
-  @air.send_back(reception.report, @now)
-  if reception.frame is some(frame) {
-    @totals.frames += 1
-    @totals.payload_bytes += frame.payload.size
-    frames.push(frame)
-  }
 }
 
 // The same hop, with ends that carry packets.
@@ -130,35 +104,59 @@ pub fn PacketHop.set_backlog_limit(edit self, limit: Size) fails LimitRefused {
 
 // Lets some time pass, as `Hop.run` does, and returns the packets that came out.
 pub fn PacketHop.run(edit self, time: Delay, snr_db: F64) -> List<Packet> {
-  end = @now + time
-  var packets = List<Packet>()
-  while @now < end {
-    while @air.land_burst(@now) is some(burst) { packets.append(@receive(burst)) }
-    while @air.land_report(@now) is some(report) {
-      @sender.hear_report(report) catch _ {}
-    }
-
-    while @air.modem_free_at <= @now and @sender.next_installment(@now) is some(installment) {
-      @air.transmit(installment, @now, snr_db, edit @totals)
-    }
-
-    @now = @air.next_event(@now, @sender.next_deadline(), end)
-  }
-
+  packets = @air.run(edit @sender, edit @receiver, edit @now, edit @totals, time, snr_db)
+  @totals.payload_bytes += packets.sum(packet => packet.payload.size)
   packets
 }
 
-fn PacketHop.receive(edit self, burst: Burst) -> List<Packet> {
-  was_delivered = @receiver.has_delivered(burst.serial)
-  reception = @receiver.receive(burst.header, burst.heard) catch e {
-    panic("the hop never damages or reorders an installment, but {e}")
-  }
+// What the hop needs of its ends, whether they carry frames or packets.
+trait SendingEnd {
+  next_installment(edit self, now: Duration) -> Installment?
+  next_deadline(self) -> Duration?
+  hear_report(edit self, report: [u8]) fails BadReport
+}
 
-  @totals.most_buffers_in_use = max(@totals.most_buffers_in_use, @receiver.buffers_in_use())
-  @air.send_back(reception.report, @now)
-  if not was_delivered and @receiver.has_delivered(burst.serial) { @totals.frames += 1 }
-  @totals.payload_bytes += reception.packets.sum(packet => packet.payload.size)
-  reception.packets
+trait ReceivingEnd {
+  type Item: Owned
+  has_delivered(self, serial: Serial) -> Bool
+  buffers_in_use(self) -> Size
+
+  // Adds whatever comes out to `items`, and returns the report.
+  take_in(edit self, burst: Burst, edit items: List<Self.Item>) -> Message fails Rejected
+}
+
+Sender is SendingEnd {
+  fn next_installment(edit self, now: Duration) -> Installment? { @next_installment(now) }
+  fn next_deadline(self) -> Duration? { @next_deadline() }
+  fn hear_report(edit self, report: [u8]) { @hear_report(report) }
+}
+
+PacketSender is SendingEnd {
+  fn next_installment(edit self, now: Duration) -> Installment? { @next_installment(now) }
+  fn next_deadline(self) -> Duration? { @next_deadline() }
+  fn hear_report(edit self, report: [u8]) { @hear_report(report) }
+}
+
+Receiver is ReceivingEnd {
+  fn has_delivered(self, serial: Serial) -> Bool { @has_delivered(serial) }
+  fn buffers_in_use(self) -> Size { @buffers_in_use() }
+
+  fn take_in(edit self, burst: Burst, edit frames: List<Frame>) -> Message {
+    reception = @receive(burst.header, burst.heard)
+    if reception.frame is some(frame) { frames.push(frame) }
+    reception.report
+  }
+}
+
+PacketReceiver is ReceivingEnd {
+  fn has_delivered(self, serial: Serial) -> Bool { @has_delivered(serial) }
+  fn buffers_in_use(self) -> Size { @buffers_in_use() }
+
+  fn take_in(edit self, burst: Burst, edit packets: List<Packet>) -> Message {
+    reception = @receive(burst.header, burst.heard)
+    packets.append(reception.packets)
+    reception.report
+  }
 }
 
 // All that lies between the two ends.
@@ -177,6 +175,56 @@ type Reply { arrival: Duration, report: Message }
 
 fn Air.new(options: Options) -> Air {
   Air { options, channel: Channel.new(options.seed), losses: random.stream(options.seed, 1) }
+}
+
+// Carries messages between the ends for some time, and returns what came out of the receiver.
+fn Air.run<R: ReceivingEnd>(
+  edit self,
+  edit sender: any SendingEnd,
+  edit receiver: R,
+  edit now: Duration,
+  edit totals: Totals,
+  time: Delay,
+  snr_db: F64,
+) -> List<R.Item> {
+  end = now + time
+  var items = List<R.Item>()
+  while now < end {
+    while @land_burst(now) is some(burst) {
+      @send_back(receive(edit receiver, burst, edit items, edit totals), now)
+    }
+
+    // A report on a poll can be rejected as out of date, once a large window has moved on.
+    while @land_report(now) is some(report) {
+      sender.hear_report(report) catch _ {}
+    }
+
+    // If headers are free, a poll takes no time.
+    while @modem_free_at <= now and sender.next_installment(now) is some(installment) {
+      @transmit(installment, now, snr_db, edit totals)
+    }
+
+    now = @next_event(now, sender.next_deadline(), end)
+  }
+
+  items
+}
+
+// Hands a burst to the receiver, counts what became of it, and returns the report.
+fn receive<R: ReceivingEnd>(
+  edit receiver: R,
+  burst: Burst,
+  edit items: List<R.Item>,
+  edit totals: Totals,
+) -> Message {
+  was_delivered = receiver.has_delivered(burst.serial)
+  report = receiver.take_in(burst, edit items) catch e {
+    panic("the hop never damages or reorders an installment, but {e}")
+  }
+
+  totals.most_buffers_in_use = max(totals.most_buffers_in_use, receiver.buffers_in_use())
+  if not was_delivered and receiver.has_delivered(burst.serial) { totals.frames += 1 }
+  report
 }
 
 fn Air.transmit(
