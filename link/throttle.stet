@@ -28,8 +28,9 @@ pub table contends(stage: Stage) -> Bool {
 
 pub fn Throttle.new(window: Window) -> Throttle { Throttle { window, limit: window } }
 
-// Every change of a frame's stage goes through here, which keeps the counts right.
-pub fn Throttle.move(edit self, edit frame: Pending, stage: Stage) {
+// Every change of a frame's stage goes through here, which keeps the counts right. Inlined, it only
+// does the counting that each caller's stage needs.
+pub inline fn Throttle.move(edit self, edit frame: Pending, stage: Stage) {
   @count(frame.stage, -1)
   @count(stage, 1)
   frame.stage = stage
