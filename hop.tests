@@ -1,3 +1,5 @@
+import ./testing/traffic { Tally, run_full, settled_hop }
+
 const link = Settings { session: 1, max_payload: 64, window: 8 }
 
 test "a frame takes its airtime and the delay to arrive, and as long again to be settled" {
@@ -156,10 +158,7 @@ const stormy_options = Options { loss: 0.1, buffers: 2 }
 test "a lossy hop of frames has these totals after a storm" {
   var hop = Hop.new(stormy_link, stormy_options)
   for snr_db in [6.0, -7.0, 6.0] {
-    for _ in 0..200 {
-      while hop.sender.has_room() { _ = hop.send("x".repeat(64)) }
-      _ = hop.run(100ms, snr_db)
-    }
+    _ = run_full(edit hop, 20s, snr_db, step: 100ms, payload: "x".repeat(64))
   }
 
   expect hop.totals == Totals {
@@ -193,61 +192,25 @@ test "a lossy hop of packets has these totals after a storm" {
   }
 }
 
-// Keeps the link busy for some seconds, and returns how many installments each frame took.
-fn Hop.work(edit self, seconds: Int, snr_db: F64) -> F64 {
-  before = @totals
-  for _ in 0..10 * seconds {
-    while @sender.has_room() { _ = @send("traffic") }
-    _ = @run(100ms, snr_db)
-  }
-
-  F64(@totals.installments - before.installments) / F64(@totals.frames - before.frames)
-}
-
 test "the code rate follows the weather down and up again, and most frames then need one try" {
   var hop = Hop.new(Settings { session: 1, max_payload: 128, window: 16 })
   for (snr_db, low, high) in [(-3.0, 0.25, 0.4), (4.0, 0.75, 0.85)] {
-    _ = hop.work(8, snr_db)
-    expect hop.work(3, snr_db) < 1.25
+    _ = run_full(edit hop, 8s, snr_db, step: 100ms)
+    settled = run_full(edit hop, 3s, snr_db, step: 100ms)
+    expect F64(settled.installments) / F64(settled.frames) < 1.25
     expect low < hop.sender.code_rate() < high
   }
 }
 
 // The tests from here on measure what frames cost on the default hop, with its window kept full.
 
-data Tally { frames: Int, symbols: Int }
-
-fn Tally.cost(self) -> Int { @symbols.ceil_div(@frames) }
-
-fn Hop.tally_since(self, before: Totals) -> Tally {
-  Tally { frames: @totals.frames - before.frames, symbols: @totals.symbols - before.symbols }
-}
-
-fn Hop.run_full(edit self, time: Delay, snr_db: F64) {
-  while @sender.has_room() { _ = @send("traffic") }
-  _ = @run(time, snr_db)
-}
-
-fn Hop.hold_steady(edit self, seconds: Int, snr_db: F64) -> Tally {
-  before = @totals
-  for _ in 0..100 * seconds { @run_full(10ms, snr_db) }
-  @tally_since(before)
-}
-
-// It has had 20 s of clear sky.
-fn settled_hop() -> Hop {
-  var hop = Hop.new(Settings { session: 1 })
-  _ = hop.hold_steady(20, 6.0)
-  hop
-}
-
 test "the sender follows a lasting fall from 6 to -4 dB, and the rise after it" {
   set_time_limit(120s)
   var hop = settled_hop()
-  expect hop.hold_steady(10, -4.0).frames >= 140
-  for _ in 0..3 { expect hop.hold_steady(10, -4.0).frames >= 340 }
-  expect hop.hold_steady(10, 6.0).frames >= 700
-  expect hop.hold_steady(10, 6.0).frames >= 1080
+  expect run_full(edit hop, 10s, -4.0).frames >= 140
+  for _ in 0..3 { expect run_full(edit hop, 10s, -4.0).frames >= 340 }
+  expect run_full(edit hop, 10s, 6.0).frames >= 700
+  expect run_full(edit hop, 10s, 6.0).frames >= 1080
 }
 
 // Of each `period`, the first `spell` is at `spell_db`.
@@ -256,12 +219,13 @@ data Weather { snr_db: F64, period: Duration, spell: Duration, spell_db: F64 }
 fn Hop.endure(edit self, seconds: Int, weather: Weather) -> Tally {
   before = @totals
   end = @now + seconds * 1s
+  rest = weather.period - weather.spell
   while @now < end {
-    @run_full(weather.spell, weather.spell_db)
-    @run_full(weather.period - weather.spell, weather.snr_db)
+    _ = run_full(edit self, weather.spell, weather.spell_db, step: weather.spell)
+    _ = run_full(edit self, rest, weather.snr_db, step: rest)
   }
 
-  @tally_since(before)
+  Tally.between(before, @totals)
 }
 
 test "brief clear spells don't keep the sender from following a lasting fall" {
@@ -288,14 +252,14 @@ fn Hop.endure_jamming(edit self, seconds: Int) -> Tally {
   // No two installments start in the same step, since a header alone takes 352 us.
   for _ in 0..4000 * seconds {
     sent = @totals.installments
-    @run_full(250us, 6.0)
+    _ = run_full(edit self, 250us, 6.0, step: 250us)
     if @totals.installments > sent and @totals.installments % 100 == 0 {
       edit burst = @air.bursts[@air.bursts.size - 1]
       burst.heard = @air.channel.carry(rng.bytes(burst.heard.size / 8), 6.0)
     }
   }
 
-  @tally_since(before)
+  Tally.between(before, @totals)
 }
 
 test "jamming one installment in 100 adds at most 10% to the cost of a frame" {
@@ -309,8 +273,8 @@ test "a 30 s outage costs under 2.5 million symbols, and the link is soon busy a
   set_time_limit(120s)
   var hop = settled_hop()
   hop.air.options.loss = 1.0
-  expect hop.hold_steady(30, 6.0).symbols < 2_500_000
+  expect run_full(edit hop, 30s, 6.0).symbols < 2_500_000
 
   hop.air.options.loss = 0.0
-  expect hop.hold_steady(20, 6.0).frames >= 1263
+  expect run_full(edit hop, 20s, 6.0).frames >= 1263
 }

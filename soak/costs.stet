@@ -1,6 +1,8 @@
 // Checks that on a steady hop, a frame costs at most 3% more than its benchmark.
 import harq { Settings }
 import harq/hop { Hop }
+import ../testing/check { check }
+import ../testing/traffic { run_full }
 
 // An SNR in dB, and the symbols that a frame has been measured to cost there, with its headers.
 const benchmarks = [
@@ -23,21 +25,11 @@ const benchmarks = [
   (-10.0, 96_159),
 ]
 
-fn run_full(edit hop: Hop, seconds: Int, snr_db: F64) {
-  for _ in 0..100 * seconds {
-    while hop.sender.has_room() { _ = hop.send("traffic") }
-    _ = hop.run(10ms, snr_db)
-  }
-}
-
 fn main() {
   for (snr_db, benchmark) in benchmarks {
     var hop = Hop.new(Settings { session: 1 })
-    run_full(edit hop, 20, snr_db)
-    before = hop.totals
-    run_full(edit hop, 40, snr_db)
-
-    cost = (hop.totals.symbols - before.symbols) / (hop.totals.frames - before.frames)
-    if cost * 100 > benchmark * 103 { panic("a frame costs {cost} symbols at {snr_db} dB") }
+    _ = run_full(edit hop, 20s, snr_db)
+    cost = run_full(edit hop, 40s, snr_db).cost()
+    check(cost * 100 <= benchmark * 103, "{cost} symbols is near the benchmark for {snr_db} dB")
   }
 }

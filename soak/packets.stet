@@ -2,6 +2,7 @@
 import harq { Packet, Settings }
 import random
 import harq/hop { Options, PacketHop }
+import ../testing/check { check }
 
 const backlog_limit = 100_000
 
@@ -84,10 +85,6 @@ fn weather_storm(storm_limit: Size) -> Duration {
 
   check(received == sent, "each packet comes out once, unchanged and in order")
   longest
-}
-
-fn check(holds: Bool, rule: Str) {
-  if not holds { panic("{rule}") }
 }
 
 fn main() {

@@ -3,6 +3,7 @@
 import harq { Settings }
 import random
 import harq/hop { Hop, Options }
+import ../testing/check { check }
 
 const frames = 12
 
@@ -13,9 +14,8 @@ fn carry_all(max_payload: Int, snr_db: F64) {
   for payload in payloads { _ = hop.send(payload) }
 
   arrived = hop.run(1h, snr_db).sorted_by(frame => frame.serial).map(frame => frame.payload)
-  if arrived != payloads or not hop.sender.is_idle() {
-    panic("frames of {max_payload} bytes didn't all arrive at {snr_db} dB")
-  }
+  is_done = arrived == payloads and hop.sender.is_idle()
+  check(is_done, "every frame of {max_payload} bytes arrives at {snr_db} dB")
 }
 
 fn main() {

@@ -3,6 +3,7 @@
 // way, both as it was and with a bit flipped.
 import harq { Installment, Message, Receiver, Sender, Settings }
 import harq/channel { Channel }
+import ../testing/check { check }
 
 const wrap = 65_536
 const frames = 3 * wrap + 1000
@@ -14,10 +15,6 @@ fn Echo.with_flipped_bit(take self, bit: Size) -> Echo {
   @installment.header[bit / 8] ^= u8(1) << (bit % 8)
   @report[bit / 8] ^= u8(1) << (bit % 8)
   self
-}
-
-fn check(holds: Bool, rule: Str) {
-  if not holds { panic("{rule}") }
 }
 
 fn main() {
