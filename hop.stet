@@ -7,7 +7,7 @@ import random
 import ./channel { Channel }
 import ./harq {
   BadReport, Capacity, Confidence, Frame, HoldTime, Installment, LimitRefused, Message, Packet,
-  PacketNumber, PacketRefused, Refused, Rejected, Serial, Settings,
+  PacketNumber, PacketRefused, Refused, Rejected, Serial, Settings, Timeout,
 }
 import ./link/packet_receiver { PacketReceiver }
 import ./link/packet_sender { PacketSender }
@@ -51,12 +51,21 @@ pub type Hop {
 }
 
 pub fn Hop.new(settings: Settings, options: Options = Options {}) -> Hop {
+  Hop.with_timeout(settings, options, timeout_for(settings, options))
+}
+
+// The next three are for this package's own tests.
+internal fn Hop.with_timeout(settings: Settings, options: Options, timeout: Timeout) -> Hop {
   Hop {
-    sender: Sender.new(settings, timeout_for(settings, options)),
+    sender: Sender.new(settings, timeout),
     receiver: Receiver.new(settings, options.buffers),
     air: Air.new(options),
   }
 }
+
+internal fn Hop.set_loss(edit self, loss: Probability) { @air.options.loss = loss }
+
+internal fn Hop.has_rejected_report(self) -> Bool { @air.has_rejected_report }
 
 // Queues a frame, as `Sender.send` does.
 pub fn Hop.send(edit self, payload: [u8]) -> Serial fails Refused { @sender.send(payload) }
@@ -165,6 +174,7 @@ type Air {
   channel: Channel,
   losses: random.Rng,
   modem_free_at: Duration = 0s,
+  has_rejected_report: Bool = false,
   // What's on its way, in order of arrival.
   bursts: Deque<Burst> = Deque(),
   replies: Deque<Reply> = Deque(),
@@ -196,7 +206,7 @@ fn Air.run<R: ReceivingEnd>(
 
     // A report on a poll can be rejected as out of date, once a large window has moved on.
     while @land_report(now) is some(report) {
-      sender.hear_report(report) catch _ {}
+      sender.hear_report(report) catch _ { @has_rejected_report = true }
     }
 
     // If headers are free, a poll takes no time.

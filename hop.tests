@@ -68,7 +68,7 @@ test "an outage of any length costs one poll in each timeout, and loses no frame
   for serial in 0..5 { _ = hop.send("frame {serial}") }
   frames.append(hop.run(Int(start_ms) * 10ms, -3.0))
 
-  hop.air.options.loss = 1.0
+  hop.set_loss(1.0)
   for serial in 5..8 { _ = hop.send("frame {serial}") }
   frames.append(hop.run(3s, -3.0))
 
@@ -79,7 +79,7 @@ test "an outage of any length costs one poll in each timeout, and loses no frame
   expect hop.totals.installments - before.installments == timeouts
   expect hop.totals.symbols - before.symbols == 352 * Int(timeouts)
 
-  hop.air.options.loss = 0.1
+  hop.set_loss(0.1)
   frames.append(hop.run(10m, -3.0))
   arrived = frames.sorted_by(frame => frame.serial).map(frame => frame.payload.utf8_lossy())
   expect arrived == List.filled_by(8, serial => "frame {serial}") and hop.sender.is_idle()
@@ -272,9 +272,9 @@ test "jamming one installment in 100 adds at most 10% to the cost of a frame" {
 test "a 30 s outage costs under 2.5 million symbols, and the link is soon busy again" {
   set_time_limit(120s)
   var hop = settled_hop()
-  hop.air.options.loss = 1.0
+  hop.set_loss(1.0)
   expect run_full(edit hop, 30s, 6.0).symbols < 2_500_000
 
-  hop.air.options.loss = 0.0
+  hop.set_loss(0.0)
   expect run_full(edit hop, 20s, 6.0).frames >= 1263
 }

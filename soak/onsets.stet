@@ -1,108 +1,51 @@
-// Checks that it doesn't matter for long how a storm began. The link here is like the default hop,
-// but it can also lose every message for a time.
+// Checks that it doesn't matter for long how a storm began.
 import cores
-import harq { Confidence, Message, Receiver, Sender, Settings }
 import random
-import harq/channel { Channel }
+import ../harq { Settings }
+import ../hop { Hop, Options }
+import ../testing/check { check }
+import ../testing/traffic { clear_db, run_full, tick }
 
-const tick = 10ms
-const delay = 280ms
-const header_symbols = 352
-const clear_db = 6.0
-
-data Sky { snr_db: F64, is_out: Bool = false }
-data Burst { arrival: Duration, header: Message, heard: List<Confidence> }
-data Reply { arrival: Duration, report: Message }
-
-type Link {
-  sender: Sender,
-  receiver: Receiver,
-  channel: Channel,
-  now: Duration = 0s,
-  modem_free_at: Duration = 0s,
-  bursts: Deque<Burst> = Deque(),
-  replies: Deque<Reply> = Deque(),
-  frames: Int = 0,
+// The default hop, with the same timeout for every size of frame.
+fn new_hop(max_payload: Int, buffers: Int, seed: Int) -> Hop {
+  Hop.with_timeout(Settings { session: 1, max_payload }, Options { buffers, seed }, 625ms)
 }
 
-fn Link.new(max_payload: Int, buffers: Int, seed: Int) -> Link {
-  settings = Settings { session: 1, max_payload }
-  Link {
-    sender: Sender.new(settings, 625ms),
-    receiver: Receiver.new(settings, buffers),
-    channel: Channel.new(seed),
-  }
-}
-
-fn Link.run(edit self, time: Duration, sky: Sky) {
-  end = @now + time
-  while @now < end {
-    while @bursts.first()?.arrival == @now and @bursts.pop_front() is some(burst) {
-      reception = @receiver.receive(burst.header, burst.heard)
-      if reception.frame is not none { @frames += 1 }
-      reply = Reply { arrival: @now + delay, report: reception.report }
-      if not sky.is_out { @replies.push_back(reply) }
-    }
-
-    while @replies.first()?.arrival == @now and @replies.pop_front() is some(reply) {
-      @sender.hear_report(reply.report)
-    }
-
-    if @modem_free_at <= @now and @sender.next_installment(@now) is some(sent) {
-      @modem_free_at = @now + (sent.bits.size * 8 + header_symbols) * 1us
-      if not sky.is_out {
-        heard = @channel.carry(sent.bits, sky.snr_db)
-        @bursts.push_back(Burst { arrival: @modem_free_at + delay, header: sent.header, heard })
-      }
-    }
-
-    sender_at = if @modem_free_at > @now { some(@modem_free_at) } else { @sender.next_deadline() }
-    events = [sender_at, @bursts.first()?.arrival, @replies.first()?.arrival, end]
-    @now = events.filter_map(event => event).min() else end
-  }
-}
-
-// Keeps the window full for some time, and returns how many frames were delivered.
-fn Link.run_full(edit self, time: Duration, sky: Sky) -> Int {
-  before = @frames
-  end = @now + time
-  while @now < end {
-    while @sender.has_room() { _ = @sender.send("traffic") }
-    @run(tick, sky)
-  }
-
-  @frames - before
+// Loses every message for some time.
+fn run_outage(edit hop: Hop, time: Duration) {
+  hop.set_loss(1.0)
+  _ = run_full(edit hop, time, clear_db)
+  hop.set_loss(0.0)
 }
 
 fn check_outage(outage: Duration, buffers: Int, least_frames: Int, seed: Int) {
-  var link = Link.new(1500, buffers, seed)
-  storm = Sky { snr_db: -7.0 }
-  _ = link.run_full(20s, Sky { snr_db: clear_db })
-  _ = link.run_full(outage, Sky { ..storm, is_out: true })
-  _ = link.run_full(8s, storm)
-  rate = link.sender.code_rate()
-  _ = link.run_full(12s - outage, storm)
-  frames = link.run_full(60s, storm)
-  if rate >= 0.4 or frames < least_frames {
-    Log.line("{buffers} buffers had a rate of {rate} after {outage} out, and carried {frames}")
-    panic("the link is slow to follow a storm that begins with an outage")
-  }
+  var hop = new_hop(1500, buffers, seed)
+  _ = run_full(edit hop, 20s, clear_db)
+  run_outage(edit hop, outage)
+  _ = run_full(edit hop, 8s, -7.0)
+  rate = hop.sender.code_rate()
+  _ = run_full(edit hop, 12s - outage, -7.0)
+  frames = run_full(edit hop, 60s, -7.0).frames
+
+  check(rate < 0.4, "a rate of {rate} shows a storm, with {buffers} buffers after {outage} out")
+  check(frames >= least_frames, "{frames} frames are enough for {buffers} buffers after {outage}")
+  check(not hop.has_rejected_report(), "every report is accepted")
 }
 
 // Runs up to 6 s of whatever may come before a storm: falls, dropouts, outages and clear spells.
-fn Link.run_onset(edit self, storm_db: F64, edit rng: random.Rng) {
+fn run_onset(edit hop: Hop, storm_db: F64, edit rng: random.Rng) {
   var snr_db = clear_db
   for _ in 0..rng.below(5) {
     ticks = 1 + rng.below(150)
     match rng.below(4) {
-      0 => _ = @run_full(tick * ticks.ceil_div(5), Sky { snr_db: -30.0 })
-      1 => _ = @run_full(tick * ticks, Sky { snr_db, is_out: true })
-      2 => _ = @run_full(tick * ticks, Sky { snr_db: clear_db })
+      0 => _ = run_full(edit hop, tick * ticks.ceil_div(5), -30.0)
+      1 => run_outage(edit hop, tick * ticks)
+      2 => _ = run_full(edit hop, tick * ticks, clear_db)
       else => {
         step_db = rng.float() * (storm_db - snr_db) / F64(ticks)
         for _ in 0..ticks {
           snr_db += step_db
-          _ = @run_full(tick, Sky { snr_db })
+          _ = run_full(edit hop, tick, snr_db)
         }
       }
     }
@@ -115,29 +58,32 @@ fn check_any_onset(seed: Int) {
   var rng = random.new(seed)
   max_payload = [64, 256, 1024, 1500][rng.below(4)]
   buffers = [1, 2, 8, 30][rng.below(4)]
-  storm = Sky { snr_db: 3.0 - 11.0 * rng.float() }
+  storm_db = 3.0 - 11.0 * rng.float()
 
-  var native = Link.new(max_payload, buffers, seed)
+  var native = new_hop(max_payload, buffers, seed)
   for _ in 0..100 {
-    _ = native.sender.send("traffic")
-    native.run(10s, storm)
+    _ = native.send("traffic")
+    _ = native.run(10s, storm_db)
   }
 
-  _ = native.run_full(5s, storm)
-  possible = native.run_full(30s, storm)
+  _ = run_full(edit native, 5s, storm_db)
+  possible = run_full(edit native, 30s, storm_db).frames
 
-  var link = Link.new(max_payload, buffers, seed)
-  _ = link.run_full(10s, Sky { snr_db: clear_db })
-  link.run_onset(storm.snr_db, edit rng)
-  _ = link.run_full(20s, storm)
-  rates = link.sender.code_rate() / native.sender.code_rate()
-  frames = link.run_full(30s, storm)
+  var hop = new_hop(max_payload, buffers, seed)
+  _ = run_full(edit hop, 10s, clear_db)
+  run_onset(edit hop, storm_db, edit rng)
+  _ = run_full(edit hop, 20s, storm_db)
+  rates = hop.sender.code_rate() / native.sender.code_rate()
+  frames = run_full(edit hop, 30s, storm_db).frames
+
+  check(0.88 <= rates <= 1.12, "{rates} times the settled rate is near enough, with seed {seed}")
 
   // Even in steady weather, a few failures more or less move a count of small frames by a fifth.
-  if not (0.88 <= rates <= 1.12) or frames * 10 < possible * 7 {
-    Log.line("seed {seed} had {rates} times the rate, and {frames} of {possible} frames")
-    panic("a link is still behind, 20 s into a storm")
-  }
+  check(frames * 10 >= possible * 7, "{frames} of {possible} frames are enough, with seed {seed}")
+  check(
+    not hop.has_rejected_report() and not native.has_rejected_report(),
+    "every report is accepted",
+  )
 }
 
 fn main() {
