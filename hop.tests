@@ -192,57 +192,7 @@ test "a lossy hop of packets has these totals after a storm" {
   }
 }
 
-test "the code rate follows the weather down and up again, and most frames then need one try" {
-  var hop = Hop.new(Settings { session: 1, max_payload: 128, window: 16 })
-  for (snr_db, low, high) in [(-3.0, 0.25, 0.4), (4.0, 0.75, 0.85)] {
-    _ = run_full(edit hop, 8s, snr_db, step: 100ms)
-    settled = run_full(edit hop, 3s, snr_db, step: 100ms)
-    expect F64(settled.installments) / F64(settled.frames) < 1.25
-    expect low < hop.sender.code_rate() < high
-  }
-}
-
-// The tests from here on measure what frames cost on the default hop, with its window kept full.
-
-test "the sender follows a lasting fall from 6 to -4 dB, and the rise after it" {
-  set_time_limit(120s)
-  var hop = settled_hop()
-  expect run_full(edit hop, 10s, -4.0).frames >= 140
-  for _ in 0..3 { expect run_full(edit hop, 10s, -4.0).frames >= 340 }
-  expect run_full(edit hop, 10s, 6.0).frames >= 700
-  expect run_full(edit hop, 10s, 6.0).frames >= 1080
-}
-
-// Of each `period`, the first `spell` is at `spell_db`.
-data Weather { snr_db: F64, period: Duration, spell: Duration, spell_db: F64 }
-
-fn Hop.endure(edit self, seconds: Int, weather: Weather) -> Tally {
-  before = @totals
-  end = @now + seconds * 1s
-  rest = weather.period - weather.spell
-  while @now < end {
-    _ = run_full(edit self, weather.spell, weather.spell_db, step: weather.spell)
-    _ = run_full(edit self, rest, weather.snr_db, step: rest)
-  }
-
-  Tally.between(before, @totals)
-}
-
-test "brief clear spells don't keep the sender from following a lasting fall" {
-  set_time_limit(120s)
-  var hop = settled_hop()
-  storm = Weather { snr_db: -4.0, period: 100ms, spell: 10ms, spell_db: 6.0 }
-  expect hop.endure(10, storm).frames >= 140
-  expect hop.endure(10, storm).frames >= 340
-}
-
-test "a 10 ms dropout once a second adds at most 10% to the cost of a frame" {
-  set_time_limit(120s)
-  var hop = Hop.new(Settings { session: 1 })
-  dropouts = Weather { snr_db: 6.0, period: 1s, spell: 10ms, spell_db: -30.0 }
-  _ = hop.endure(20, dropouts)
-  expect hop.endure(40, dropouts).cost() <= 9750
-}
+// The last two tests measure what frames cost on the default hop, with its window kept full.
 
 // Runs at 6 dB, and puts random bits in place of those of every hundredth installment.
 fn Hop.endure_jamming(edit self, seconds: Int) -> Tally {

@@ -52,41 +52,6 @@ fn cross_bad_hop(settings: Settings, payloads: [List<u8>]) -> Int {
   hop.totals.frames
 }
 
-// Keeps the backlog full through 10 s of clear sky, 100 s of storm and 20 s of clear sky again, and
-// follows README.md's advice. Returns the longest wait of a packet that was accepted in the storm.
-fn weather_storm(storm_limit: Size) -> Duration {
-  var hop = PacketHop.new(Settings { session: 1, max_payload: 1500 }, backlog_limit: 500_000)
-  var rng = random.new(1), sent = List<Packet>(), received = List<Packet>()
-  var storm_offers = Map<Int, Duration>(), longest = 0s
-  while hop.now < 130s or not hop.sender.is_idle() {
-    is_storm = 10s <= hop.now < 110s
-    wanted = if is_storm { storm_limit } else { 500_000 }
-    while hop.now < 130s {
-      payload = rng.bytes(rng.below(1501))
-      hop.set_backlog_limit(max(wanted, hop.sender.backlog_size()))
-      number = hop.offer(payload) catch :no_room { break }
-      check(hop.sender.backlog_size() <= wanted, "offers are held to the limit that's wanted")
-      sent.push(Packet { number, payload })
-      if is_storm { storm_offers[number] = hop.now }
-    }
-
-    if hop.now == 100s or hop.now == 120s {
-      check(hop.sender.backlog_limit() == wanted, "the limit has followed the weather")
-      check(hop.sender.backlog_size() > wanted - 1502, "all of the limit can be used")
-    }
-
-    for packet in hop.run(100ms, if is_storm { -7.0 } else { 6.0 }) {
-      if storm_offers.get(packet.number) is some(time) { longest = max(longest, hop.now - time) }
-      received.push(packet)
-    }
-
-    check(hop.now < 1h, "the link keeps moving")
-  }
-
-  check(received == sent, "each packet comes out once, unchanged and in order")
-  longest
-}
-
 fn main() {
   small = efficiency([40])
   mixed = efficiency([40, 40, 40, 40, 40, 40, 40, 576, 576, 576, 576, 1500])
@@ -94,11 +59,6 @@ fn main() {
     "bits a symbol: {small.to_fixed(3)} for small packets, {mixed.to_fixed(3)} for a mix"
   )
   check(small >= 0.88 and mixed >= 0.92, "packets are about as cheap as full frames")
-
-  fixed = weather_storm(500_000)
-  lowered = weather_storm(20_000)
-  Console.print("longest wait in a storm: {fixed} with a fixed limit, {lowered} with a lower one")
-  check(fixed > 50s and 0s < lowered <= 6s, "a lower limit keeps a storm's packets from being late")
 
   var rng = random.new(1)
   drawn = List.filled_by(2000, _ => rng.bytes(rng.below(3001)))

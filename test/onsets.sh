@@ -4,5 +4,5 @@ set -e
 work=$(mktemp -d)
 trap 'rm -rf "$work"' EXIT
 
-stet build soak/onsets.stet -o "$work/program"
+stet build soak/storm_recovery.stet -o "$work/program"
 "$work/program"

@@ -4,5 +4,5 @@ set -e
 work=$(mktemp -d)
 trap 'rm -rf "$work"' EXIT
 
-stet build soak/storms.stet -o "$work/program"
+stet build soak/storm_backlog.stet -o "$work/program"
 "$work/program"

@@ -1,10 +1,34 @@
-// Checks that it doesn't matter for long how a storm began.
+// Checks that a link of frames soon carries what it can in a storm, however that began: with a
+// sudden or a gradual fall, with an outage, or with any mix of those.
 import cores
 import random
 import ../harq { Settings }
 import ../hop { Hop, Options }
 import ../testing/check { check }
-import ../testing/traffic { clear_db, run_full, tick }
+import ../testing/storm { Storm, onset }
+import ../testing/traffic { clear_db, run_full, settled_hop, tick }
+
+// How many frames are delivered in each 10 s, from 20 s to 80 s after the storm begins.
+fn frames_in_storm(max_payload: Int, options: Options, storm: Storm) -> List<Int> {
+  var hop = settled_hop(max_payload, options)
+  while hop.now < onset + 20s { _ = run_full(edit hop, tick, storm.snr_at(hop.now)) }
+  List.filled_by(6, _ => run_full(edit hop, 10s, storm.snr_db).frames)
+}
+
+fn check_falls(seed: Int) {
+  for buffers in [1, 2, 8] {
+    for fall in [0s, 1s] {
+      counts = frames_in_storm(1024, Options { buffers, seed }, Storm { snr_db: -4.0, fall })
+      check(
+        counts.all(count => count >= 320),
+        "{counts} frames are enough for {buffers} buffers, after a fall of {fall}",
+      )
+    }
+  }
+
+  small = frames_in_storm(64, Options { buffers: 1, seed }, Storm { snr_db: -2.0 }).sum()
+  check(small >= 24_000, "{small} small frames are enough for one buffer")
+}
 
 // The default hop, with the same timeout for every size of frame.
 fn new_hop(max_payload: Int, buffers: Int, seed: Int) -> Hop {
@@ -87,12 +111,13 @@ fn check_any_onset(seed: Int) {
 }
 
 fn main() {
-  for seed in 1..=3 {
+  _ = cores.map([1, 2, 3], seed => {
+    check_falls(seed)
     for outage in [1s, 3s] {
       check_outage(outage, buffers: 8, least_frames: 320, seed)
       check_outage(outage, buffers: 2, least_frames: 70, seed)
     }
-  }
+  })
 
   // The last two are near -2 dB with one buffer, where a rebuilt frame only just fails.
   _ = cores.map(List.filled_by(40, seed => seed) + [190, 347], seed => check_any_onset(seed))
