@@ -1,12 +1,6 @@
 #!/bin/sh
-# Runs the long tests and the storm demo as optimized builds, which also use real vector instructions.
 set -e
-work=$(mktemp -d)
-trap 'rm -rf "$work"' EXIT
+sh soak/run.sh soak/wraps.stet soak/sizes.stet soak/long_fade.stet soak/packets.stet
 
-for program in soak/wraps soak/sizes soak/long_fade demo/main; do
-  stet build "$program.stet" -o "$work/program"
-  "$work/program" > "$work/output"
-done
-
-grep -q 'frames arrived intact' "$work/output"
+demo_output=$(sh soak/run.sh demo/main.stet)
+echo "$demo_output" | grep -q 'frames arrived intact'
