@@ -1,34 +1,7 @@
 // Tests of what the two ends spend, a round trip at a time.
 import random
-import ./channel { Channel }
-import ./harq { Capacity, Installment, Message, Receiver, Sender, Settings }
-
-type Ends {
-  sender: Sender,
-  receiver: Receiver,
-  channel: Channel = Channel.new(1),
-  now: Duration = 0s,
-  // What the sender has handed out for the next round trip.
-  outbox: List<Installment> = [],
-  frames: Int = 0,
-}
-
-fn Ends.new(max_payload: Int, buffers: Capacity) -> Ends {
-  settings = Settings { session: 1, max_payload, window: 64 }
-  Ends { sender: Sender.new(settings, 1s), receiver: Receiver.new(settings, buffers) }
-}
-
-// Fills the window, and takes all that the sender will give.
-fn Ends.ask(edit self) {
-  while @sender.has_room() { _ = @sender.send("") }
-  while @sender.next_installment(@now) is some(installment) { @outbox.push(installment) }
-}
-
-fn Ends.carry(edit self, installment: Installment, snr_db: F64) -> Message {
-  reception = @receiver.receive(installment.header, @channel.carry(installment.bits, snr_db))
-  if reception.frame is not none { @frames += 1 }
-  reception.report
-}
+import ./harq { Message }
+import ./testing/ends { Ends }
 
 type Mishap = faded | jammed
 
@@ -36,7 +9,7 @@ type Mishap = faded | jammed
 // the installments of 500 other frames, once the sender has settled.
 fn cost_to_bystanders(snr_db: F64, mishap: Mishap, tries: Int) -> Int {
   var ends = Ends.new(128, 8), rng = random.new(2), hits = Map<Int, Int>(), symbols = 0
-  while ends.frames < 1100 {
+  while ends.carried.frames < 1100 {
     ends.ask()
     var sent = replace(edit ends.outbox, [])
     for edit installment in sent {
@@ -77,7 +50,7 @@ test "a blackout leaves one frame in the air for each buffer, however the modem 
     count = try rng.choice([1, rng.below(8), rng.below(64)])
     match rng.below(4) {
       0 => for _ in 0..count {
-        while ends.sender.has_room() { _ = ends.sender.send("") }
+        ends.fill_window()
         if ends.sender.next_installment(ends.now) is some(next) { ends.outbox.push(next) }
       }
       1 => for _ in 0..min(count, ends.outbox.size) {

@@ -161,25 +161,29 @@ test "a rebuild that fails lowers the code rate, unless first installments are g
   expect if is_clear { sender.code_rate() == rate } else { sender.code_rate() < rate }
 }
 
-// Transmits all that it can, and returns the serials.
-fn Sender.flush(edit self) -> List<Serial> {
-  var serials = List<Serial>()
-  while @next_header(0s) is some(header) { serials.push(header.serial) }
-  serials
+// Transmits all that it can at this time, and returns each installment's serial and kind.
+fn Sender.flush(edit self, now: Duration) -> Text {
+  var sent = List<Text>()
+  while @next_header(now) is some(header) {
+    kind = if header.rows == 0 { "poll" } else if header.first_row == 0 { "first" } else { "more" }
+    sent.push("{kind} {header.serial}")
+  }
+
+  sent.join(", ")
 }
 
 test "a full pool cuts the limit on frames in the air to the demand" {
   var sender = Sender.new(Settings { ..link, window: 100 }, 1s)
   for _ in 0..4 { _ = sender.send("early") }
-  expect sender.flush() == [0, 1, 2, 3]
+  expect sender.flush(0s) == "first 0, first 1, first 2, first 3"
 
   for _ in 0..10 { _ = sender.send("late") }
   sender.tell(3, 0, :pool_full)
-  expect sender.flush().is_empty()
+  expect sender.flush(0s) == ""
 
   // This frame leaves a place, and adds one.
   sender.tell(0, 0, :decoded(1))
-  expect sender.flush() == [3, 4]
+  expect sender.flush(0s) == "more 3, first 4"
 }
 
 test "when the receiver runs out of room, fewer frames go out, until one decodes without a buffer" {
@@ -207,48 +211,37 @@ test "a sender that's holding back still polls" {
   expect sender.next_header(1s)?.rows == 0
 }
 
-// Transmits all that it can at this time, and returns each installment's serial and kind.
-fn Sender.flush_at(edit self, now: Duration) -> Text {
-  var sent = List<Text>()
-  while @next_header(now) is some(header) {
-    kind = if header.rows == 0 { "poll" } else if header.first_row == 0 { "first" } else { "more" }
-    sent.push("{kind} {header.serial}")
-  }
-
-  sent.join(", ")
-}
-
 test "after three timeouts of silence only the oldest frame is polled, until a report is accepted" {
   settings = Settings { ..link, window: 8 }
   var sender = Sender.new(settings, 1s)
   for _ in 0..3 { _ = sender.send("early") }
-  expect sender.flush_at(0s) == "first 0, first 1, first 2"
-  for now in [1s, 2s] { expect sender.flush_at(now) == "poll 0, poll 1, poll 2" }
-  expect sender.flush_at(3s) == "poll 0"
+  expect sender.flush(0s) == "first 0, first 1, first 2"
+  for now in [1s, 2s] { expect sender.flush(now) == "poll 0, poll 1, poll 2" }
+  expect sender.flush(3s) == "poll 0"
 
   expect sender.send("late") == 3
-  expect sender.flush_at(3500ms) == "" and sender.next_deadline() == 4s
-  expect sender.flush_at(4s) == "poll 0"
+  expect sender.flush(3500ms) == "" and sender.next_deadline() == 4s
+  expect sender.flush(4s) == "poll 0"
 
   report =
     write_report(settings, Report { serial: 0, attempt: 0, outcome: :needs_more(nothing_held) })
   var damaged = copy report
   damaged[4] ^= 1
   expect sender.hear_report(damaged) fails BadReport {}
-  expect sender.flush_at(4500ms) == ""
+  expect sender.flush(4500ms) == ""
 
   sender.hear_report(report)
-  expect sender.flush_at(4600ms) == "more 0, poll 1, poll 2, first 3"
+  expect sender.flush(4600ms) == "more 0, poll 1, poll 2, first 3"
 }
 
 test "time spent idle is no silence" {
   var sender = Sender.new(Settings { ..link, window: 8 }, 1s)
   _ = sender.send("early")
-  expect sender.flush_at(0s) == "first 0"
+  expect sender.flush(0s) == "first 0"
   sender.tell(0, 0, :decoded(1))
 
   for _ in 0..3 { _ = sender.send("late") }
-  expect sender.flush_at(1h) == "first 1, first 2, first 3"
+  expect sender.flush(1h) == "first 1, first 2, first 3"
 }
 
 test "frames that are delivered at once leave nothing behind, however long the timeout" {
